@@ -11,6 +11,7 @@ pub table Lookup | title: Str         | word: Str  | fee: Dollars {
 // Every lookup answers on the same scale, from 0 for the best news to 3 for the worst.
 pub type Grade = Int where 0 <= it <= 3
 
+pub const grades: List<Grade> = [0, 1, 2, 3]
 pub const worst_grade: Grade = 3
 
 pub table answer_name(lookup: Lookup, grade: Grade) -> Str {

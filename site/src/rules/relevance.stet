@@ -1,0 +1,70 @@
+// Whether a lookup can affect what happens to an applicant.
+import ./knowledge { Knowledge }
+import ./lookups { Dollars, Grade, Lookup, PerLookup, Risk, grades }
+import ./offer { Tolerance, offer }
+import ./rating { full_price }
+
+// All that decides whether a lookup can matter.
+pub data Position { known: Knowledge, can_answer: PerLookup<Bool>, tolerance: Tolerance }
+
+pub table Relevance | explanation: Str {
+  known             | "Already known"
+  same_price        | "No answer would change the price"
+  out_of_reach      | "Can't answer in time"
+  same_outcome      | "Wouldn't help while another answer is missing"
+  useful            | "Could change the outcome"
+}
+
+// How the case would end if `risk` were the truth, and every service that can answer did. That's a
+// quote at some price, or none for a referral.
+pub fn Position.outcome_for(self, risk: Risk) -> Dollars? {
+  var known = @known
+  if @can_answer.flood { known = known.learning(:flood, risk.flood) }
+  if @can_answer.building { known = known.learning(:building, risk.building) }
+  if @can_answer.claims { known = known.learning(:claims, risk.claims) }
+  offer(known, @tolerance)
+}
+
+// A lookup can affect the outcome if its service can answer, and two of its possible answers, with
+// the other answers the same, differ both in the full price and in how the case would end.
+pub spec fn can_affect_outcome(position: Position, lookup: Lookup) -> Bool {
+  known = position.known
+  position.can_answer.get(lookup) and any risk: Risk {
+    any answer: Grade {
+      other = risk.replacing(lookup, answer)
+      known.allows(risk)
+        and known.allows(other)
+        and full_price(known.value, risk) != full_price(known.value, other)
+        and position.outcome_for(risk) != position.outcome_for(other)
+    }
+  }
+}
+
+pub fn Position.relevance(self, lookup: Lookup) -> Relevance {
+  claim (result == :useful) == can_affect_outcome(self, lookup)
+
+  if @known.spans.get(lookup).is_known() { return :known }
+  if not has_pair(@known, lookup, (risk, other) => @are_priced_apart(risk, other)) {
+    return :same_price
+  }
+
+  if not @can_answer.get(lookup) { return :out_of_reach }
+  ends_apart = has_pair(
+    @known,
+    lookup,
+    (risk, other) => @are_priced_apart(risk, other) and @outcome_for(risk) != @outcome_for(other),
+  )
+  if ends_apart { :useful } else { :same_outcome }
+}
+
+fn Position.are_priced_apart(self, risk: Risk, other: Risk) -> Bool {
+  full_price(@known.value, risk) != full_price(@known.value, other)
+}
+
+// Whether some two possible risks, which only this lookup tells apart, pass the test.
+fn has_pair(known: Knowledge, lookup: Lookup, passes: fn(Risk, Risk) -> Bool) -> Bool {
+  known.possible_risks().any(risk => grades.any(answer => {
+    other = risk.replacing(lookup, answer)
+    known.allows(other) and passes(risk, other)
+  }))
+}
