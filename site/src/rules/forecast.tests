@@ -1,0 +1,42 @@
+import ./helpers { knowing }
+
+// Every lookup takes `wait`, and none has been asked for.
+fn forecast(known: Knowledge, wanted: List<Lookup>, wait: F64) -> Forecast {
+  estimates = per_lookup(lookup => Estimate { fees: F64(lookup.fee), wait, is_asked: false })
+  Forecast { known, waited: 0.0, wanted, estimates, policy: Policy {} }
+}
+
+test "nobody leaves in three seconds, and everybody has by 45" {
+  expect chance_of_leaving(0.0, 3_000.0) == 0.0
+  expect chance_of_leaving(0.0, 24_000.0) == 0.5
+  expect chance_of_leaving(24_000.0, 10_500.0) == 0.5
+  expect chance_of_leaving(44_000.0, 5_000.0) == 1.0
+  expect chance_of_leaving(45_000.0, 100.0) == 1.0
+}
+
+test "the expected error weighs each answer by how common it is" {
+  // (8 × 37 + 5 × 59) / 13
+  expect expected_error(knowing(500, flood: (0, 1)), 1237).to_fixed(2) == "45.46"
+}
+
+test "three lookups make seven batches" {
+  names = batches_of(Lookup.all).map(batch => batch.map(it => "{Char(it.name[0])}").join(""))
+  expect names.sorted() == ["b", "bc", "c", "f", "fb", "fbc", "fc"]
+}
+
+test "waiting costs the fee, the customers who leave, and the referrals of those who stay" {
+  // Half leave, and a fifth of the rest turn out to be ineligible: 8 + 180 / 2 + 80 / 2 / 5.
+  here = forecast(knowing(500, flood: (1, 3)), [:flood], 24_000.0)
+  expect here.cost_of_waiting([:flood]).to_fixed(2) == "106.00"
+}
+
+test "asking one at a time saves the second fee when the first answer ends the case" {
+  here = forecast(knowing(500, flood: (1, 3), building: (0, 2)), [:flood, :building], 1_000.0)
+  expect here.cost_of_waiting([:flood, :building]).to_fixed(2) == "36.00"  // 8 + 12 + 80 / 5
+  expect here.cost_of_waiting([:flood]).to_fixed(2) == "33.60"  // 8 + 12 × 4 / 5 + 80 / 5
+}
+
+test "only a call that's under way gets nearer while the console waits for another" {
+  expect Estimate { fees: 0.0, wait: 3_000.0, is_asked: true }.after(1_000.0).wait == 2_000.0
+  expect Estimate { fees: 6.0, wait: 3_000.0, is_asked: false }.after(1_000.0).wait == 3_000.0
+}

@@ -1,0 +1,106 @@
+// Lists the moves that the rules allow for one applicant, and ranks them by expected cost.
+import ./applicants { most_patience }
+import ./forecast { Estimate, Forecast, batches_of, expected_error }
+import ./knowledge { Knowledge }
+import ./lookups { Dollars, Lookup, PerLookup, per_lookup }
+import ./offer { offer }
+import ./policy { Policy }
+import ./relevance { Position, can_affect_outcome }
+import ./services { Millis, Services }
+
+// All that a decision may depend on. `progress` is that of each call that's under way.
+pub data Situation {
+  known: Knowledge,
+  waited: Millis,
+  progress: PerLookup<F64?>,
+  services: Services,
+  policy: Policy,
+}
+
+// Asking buys lookups, and waiting is for some that were bought earlier.
+pub type Move = ask(List<Lookup>) | wait(List<Lookup>) | quote(Dollars) | refer
+
+pub data Choice { move: Move, expected_cost: F64 }
+
+pub fn Situation.position(self) -> Position {
+  can_answer = per_lookup(lookup => @can_answer(lookup))
+  Position { known: @known, can_answer, tolerance: @policy.tolerance }
+}
+
+fn Situation.can_answer(self, lookup: Lookup) -> Bool {
+  service = @services.get(lookup)
+  not service.is_down and (@is_asked(lookup) or @waited < most_patience - service.fastest())
+}
+
+// Whether the rules allow this move.
+pub spec fn Situation.allows(self, move: Move) -> Bool {
+  match move {
+    :ask(lookups) => every lookup in lookups {
+      can_affect_outcome(@position(), lookup) and not @is_asked(lookup)
+    }
+    :quote(price) => offer(@known, @policy.tolerance) == price
+    :wait(_) | :refer => true
+  }
+}
+
+// The cheapest comes first, and a move that ends the case wins a tie.
+pub fn Situation.choices(self) -> List<Choice> {
+  claim every choice in result { @allows(choice.move) }
+  claim not result.is_empty()
+
+  position = @position()
+  useful = Lookup.all.filter(lookup => position.relevance(lookup) == :useful)
+  estimates = per_lookup(lookup => @estimate(lookup))
+  forecast = Forecast {
+    known: @known,
+    waited: F64(@waited),
+    wanted: useful,
+    estimates,
+    policy: @policy,
+  }
+
+  var choices = @moves(useful).map(move => Choice { move, expected_cost: cost_of(move, forecast) })
+  choices.sort_with((a, b) => a.expected_cost < b.expected_cost)
+  choices
+}
+
+fn Situation.moves(self, useful: [Lookup]) -> List<Move> {
+  proved require every lookup in useful { can_affect_outcome(@position(), lookup) }
+  claim every move in result { @allows(move) }
+  claim result.has(:refer)
+
+  var moves = List<Move>()
+  if offer(@known, @policy.tolerance) is some(price) { moves.push(:quote(price)) }
+  moves.push(:refer)
+  for batch in batches_of(useful.filter(lookup => @is_asked(lookup))) { moves.push(:wait(batch)) }
+  for batch in batches_of(useful.filter(lookup => not @is_asked(lookup))) {
+    moves.push(:ask(batch))
+  }
+
+  moves
+}
+
+fn Situation.is_asked(self, lookup: Lookup) -> Bool { @progress.get(lookup) is not none }
+
+fn cost_of(move: Move, forecast: Forecast) -> F64 {
+  match move {
+    :quote(price) => expected_error(forecast.known, price)
+    :refer => F64(forecast.policy.referral_cost)
+    :ask(lookups) | :wait(lookups) => forecast.cost_of_waiting(lookups)
+  }
+}
+
+// A call that's overdue is still expected to take this share of its service's delay.
+const least_share_left = 0.15
+
+// The estimate allows for asking again after each failure.
+fn Situation.estimate(self, lookup: Lookup) -> Estimate {
+  service = @services.get(lookup)
+  (fee, delay, calls) = (F64(lookup.fee), F64(service.delay), service.expected_calls())
+  progress = @progress.get(lookup)
+    else return Estimate { fees: fee * calls, wait: delay * calls, is_asked: false }
+
+  retries = calls - 1.0
+  wait = delay * (max(1.0 - progress, least_share_left) + retries)
+  Estimate { fees: fee * retries, wait, is_asked: true }
+}
