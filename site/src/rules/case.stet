@@ -1,0 +1,141 @@
+// One applicant's way through the console. The three rules are claims on `Case`, so they hold for
+// every case that the page can show.
+import ./applicants { Applicant }
+import ./knowledge { Knowledge }
+import ./lookups { Dollars, Lookup, Risk, per_lookup }
+import ./planner { Choice, Situation }
+import ./policy { Policy }
+import ./rating { full_price, is_eligible }
+import ./relevance { Position, can_affect_outcome }
+import ./services { Millis, Reply, Request, Services, luck_of, tick }
+
+// Between answers, the console looks again this often, in case the services have changed.
+const review_interval: Millis = 500
+
+// A lookup that was bought. Its fee is spent even if it fails, or the case ends first.
+pub data Call {
+  lookup: Lookup,
+  bought_in: Position,
+  started: Millis,
+  request: Request,
+  reply: Reply = :pending,
+  lasted: Millis = 0,
+}
+
+// `choices` has the move that was made first, and then those that it beat.
+pub data Decision { at: Millis, position: Position, choices: List<Choice> }
+
+pub type Stage = open | quoted(Dollars) | referred | left
+
+pub type Case {
+  pub readonly applicant: Applicant,
+  pub readonly known: Knowledge,
+  pub readonly waited: Millis = 0,
+  pub readonly stage: Stage = :open,
+  pub readonly calls: List<Call> = [],
+  pub readonly decisions: List<Decision> = [],
+}
+  // The truth is never ruled out, now or at any earlier decision.
+  claim is_true_of(@known, @applicant)
+  claim every decision in @decisions { is_true_of(decision.position.known, @applicant) }
+  // No lookup is bought when it can't affect the outcome.
+  claim every call in @calls { can_affect_outcome(call.bought_in, call.lookup) }
+  // No quote is issued while a missing answer could make the applicant ineligible.
+  claim every risk: Risk {
+    if @stage is :quoted(_) and @known.allows(risk) { is_eligible(risk) }
+  }
+
+spec fn is_true_of(known: Knowledge, applicant: Applicant) -> Bool {
+  known.value == applicant.form.value and known.allows(applicant.truth)
+}
+
+pub fn Case.new(applicant: Applicant, services: Services, policy: Policy) -> Case {
+  var case = Case { applicant, known: applicant.form.knowledge() }
+  case.decide(services, policy, has_news: true)
+  case
+}
+
+pub fn Case.is_open(self) -> Bool { @stage == :open }
+
+// What full information would have given. The page reveals it, but no decision may use it.
+pub fn Case.full_price(self) -> Dollars? {
+  claim if result is some(price) { @known.price_range() is some(range) and range.has(price) }
+  claim every decision in @decisions {
+    if result is some(price) {
+      decision.position.known.price_range() is some(range) and range.has(price)
+    }
+  }
+
+  // Nobody who is ineligible is ever quoted, or shown as sure to be eligible.
+  claim if result is none { @stage is not :quoted(_) and @known.may_be_ineligible() }
+
+  full_price(@applicant.form.value, @applicant.truth)
+}
+
+// Moves the case on by one tick.
+pub fn Case.advance(edit self, services: Services, policy: Policy) {
+  claim if not old @is_open() { identical(self, old self) }
+
+  if not @is_open() { return }
+  @waited += tick
+  if @waited > @applicant.patience {
+    @stage = :left
+    return
+  }
+
+  has_news = @hear_replies(services)
+  if has_news or @waited % review_interval == 0 { @decide(services, policy, has_news: has_news) }
+}
+
+// Returns whether any call ended.
+fn Case.hear_replies(edit self, services: Services) -> Bool {
+  proved require @is_open()
+  claim @is_open()
+
+  var has_news = false
+  for edit call in @calls {
+    if call.reply != :pending { continue }
+    call.lasted += tick
+    call.reply = call.request.advance(services.get(call.lookup))
+    if call.reply != :pending { has_news = true }
+    if call.reply == :answered {
+      @known = @known.learning(call.lookup, @applicant.truth.get(call.lookup))
+    }
+  }
+
+  has_news
+}
+
+pub fn Case.situation(self, services: Services, policy: Policy) -> Situation {
+  progress = per_lookup(lookup => @pending_call(lookup)?.request.progress)
+  Situation { known: @known, waited: @waited, progress, services, policy }
+}
+
+fn Case.pending_call(self, lookup: Lookup) -> read Call? {
+  @calls.first_where(call => call.lookup == lookup and call.reply == :pending)
+}
+
+fn Case.decide(edit self, services: Services, policy: Policy, has_news: Bool = false) {
+  proved require @is_open()
+
+  situation = @situation(services, policy)
+  choices = situation.choices()
+  move = choices[0].move
+  match move {
+    :ask(lookups) => for lookup in lookups { @buy(lookup, situation.position()) }
+    :wait(_) => if not has_news { return }  // Waiting some more isn't worth a line in the record.
+    :quote(price) => @stage = :quoted(price)
+    :refer => @stage = :referred
+  }
+
+  @decisions.push(Decision { at: @waited, position: situation.position(), choices })
+}
+
+fn Case.buy(edit self, lookup: Lookup, position: Position) {
+  // The purchase is judged on all that's known now, and not on an earlier state.
+  proved require position.known == @known and can_affect_outcome(position, lookup)
+
+  attempt = @calls.count(call => call.lookup == lookup)
+  request = Request(luck_of(@applicant.id, lookup, attempt))
+  @calls.push(Call { lookup, bought_in: position, started: @waited, request })
+}
