@@ -1,0 +1,52 @@
+import ./applicants { Applicant, Form }
+import ./helpers { by_the_river, finished, flood_service }
+import ./lookups { Grade, Risk }
+import ./services { Service }
+
+// With the flood service down, this home is quoted $1,237. Its full price is $1,200 or $1,296.
+fn guessed(flood: Grade) -> Tally {
+  form = Form { value: 500, setting: :suburb, era: :new, history: :renewing }
+  applicant = Applicant { ..by_the_river(1), form, truth: Risk { flood, building: 0, claims: 0 } }
+  down = flood_service(Service { delay: 500, is_down: true })
+  tally_of(finished(applicant, services: down), Policy {})
+}
+
+test "each ending is charged, along with the lookups that it took" {
+  policy = Policy { referral_cost: 70, lost_customer_cost: 200 }
+  expect tally_of(finished(by_the_river(1)), policy) == Tally { quoted: 1, calls: 1, fees: 8 }
+  expect tally_of(finished(by_the_river(3)), policy)
+    == Tally { referred: 1, calls: 1, fees: 8, staff_cost: 70 }
+
+  slow = flood_service(Service { delay: 10_000 })
+  expect tally_of(finished(by_the_river(1, patience: 4_000), services: slow), policy)
+    == Tally { left: 1, calls: 1, fees: 8, lost_business: 200 }
+}
+
+test "an overcharge and an undercharge add up, and don't cancel out" {
+  var total = guessed(0)
+  total.add(guessed(1))
+  expect total == Tally { quoted: 2, overcharged: 37, undercharged: 59 }
+  expect total.cost() == 96 and total.average_cost() == 48.0
+}
+
+test "every figure is added" {
+  one = Tally {
+    quoted: 1,
+    referred: 2,
+    left: 3,
+    calls: 4,
+    fees: 5,
+    overcharged: 6,
+    undercharged: 7,
+    staff_cost: 8,
+    lost_business: 9,
+  }
+
+  var total = Tally {}
+  total.add(one)
+  expect total == one
+  total.add(one)
+  expect total.applicants() == 12 and total.calls == 8 and total.cost() == 70
+}
+
+expect Tally {}.average_cost() == 0.0
