@@ -1,0 +1,86 @@
+// The stream of applicants, the lines that they're served on, and the books so far.
+import ./applicants { applicant }
+import ./books { Tally, tally_of }
+import ./case { Case }
+import ./policy { Policy }
+import ./services { Millis, Services, tick }
+import ./yardstick { yardstick }
+
+pub const line_count = 8
+pub const arrival_interval: Millis = 2_000
+
+// The totals cover every case, but only this many of the latest are kept in full.
+pub const records_kept = 200
+
+// A finished case stays on its line until that's needed, so that there's time to read it.
+pub data Line { case: Case, arrived: Millis }
+
+pub data Record { case: Case, tally: Tally, yardstick: Tally }
+
+pub type Simulation {
+  pub readonly now: Millis = 0,
+  pub readonly lines: List<Line> = [],
+  pub readonly records: List<Record> = [],
+  pub readonly totals: Tally = Tally {},
+  pub readonly yardstick: Tally = Tally {},
+  arrivals: Int = 0,
+  next_arrival: Millis = 0,
+}
+
+pub fn Simulation.new() -> Simulation { Simulation {} }
+
+pub fn Simulation.run(edit self, time: Millis, services: Services, policy: Policy) {
+  for _ in 0..time / tick {
+    @now += tick
+    for line in 0..@lines.size { @serve(line, services, policy) }
+    if @now >= @next_arrival { @admit(services, policy) }
+  }
+}
+
+pub fn Simulation.find(self, id: Int) -> read Case? {
+  if @lines.first_where(line => line.case.applicant.id == id) is some(line) { return line.case }
+  @records.first_where(record => record.case.applicant.id == id)?.case
+}
+
+fn Simulation.serve(edit self, line: Int, services: Services, policy: Policy) {
+  if not @lines[line].case.is_open() { return }
+  @lines[line].case.advance(services, policy)
+  @book_if_finished(line, services, policy)
+}
+
+// While every line is busy, the next applicant hasn't started yet, and loses no patience.
+fn Simulation.admit(edit self, services: Services, policy: Policy) {
+  line = @free_line() else return
+  @arrivals += 1
+  @next_arrival = @now + arrival_interval
+  taken = Line { case: Case(applicant(@arrivals), services, policy), arrived: @now }
+  if line == @lines.size { @lines.push(taken) } else { @lines[line] = taken }
+  @book_if_finished(line, services, policy)
+}
+
+// An unused line, or else the one whose case finished longest ago.
+fn Simulation.free_line(self) -> Int? {
+  // Nobody loses their line while their case is open.
+  claim if result is some(line) and line < @lines.size { not @lines[line].case.is_open() }
+
+  if @lines.size < line_count { return @lines.size }
+  List
+    .filled_by(@lines.size, line => line)
+    .filter(line => not @lines[line].case.is_open())
+    .min_by(line => @lines[line].arrived + @lines[line].case.waited)
+}
+
+fn Simulation.book_if_finished(edit self, line: Int, services: Services, policy: Policy) {
+  case = @lines[line].case
+  if case.is_open() { return }
+  record = Record {
+    case,
+    tally: tally_of(case, policy),
+    yardstick: yardstick(case.applicant, services, policy),
+  }
+
+  @totals.add(record.tally)
+  @yardstick.add(record.yardstick)
+  @records.push(record)
+  if @records.size > records_kept { _ = @records.remove(0) }
+}

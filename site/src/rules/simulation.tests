@@ -1,0 +1,56 @@
+import ./lookups { per_lookup }
+import ./services { Service, healthy }
+
+fn after(time: Millis, services: Services = healthy, policy: Policy = Policy {}) -> Simulation {
+  var simulation = Simulation()
+  simulation.run(time, services, policy)
+  simulation
+}
+
+fn Simulation.open_count(self) -> Int { @lines.count(line => line.case.is_open()) }
+
+test "someone arrives every two seconds, and the first at once" {
+  expect after(100).arrivals == 1
+  expect after(60_000).arrivals == 30
+}
+
+test "everyone who arrives is booked once, or is still on a line" (
+  periods: [(Services, Policy); 3],
+) {
+  var simulation = Simulation()
+  for (services, policy) in periods { simulation.run(10_000, services, policy) }
+
+  open = simulation.lines.filter(line => line.case.is_open()).map(line => line.case.applicant.id)
+  booked = simulation.records.map(record => record.case.applicant.id)
+  expect (open + booked).sorted() == List.filled_by(simulation.arrivals, i => i + 1)
+  expect simulation.totals.applicants() == booked.size
+  expect simulation.yardstick.applicants() == booked.size
+  expect simulation.totals.cost() == simulation.records.sum(record => record.tally.cost())
+}
+
+test "when every line is busy, the next arrival waits for one" {
+  slow = per_lookup(_ => Service { delay: 20_000 })
+  patient = Policy { tolerance: 0, referral_cost: 150, lost_customer_cost: 150 }
+  var simulation = Simulation(), was_full = false
+  for _ in 0..1_200 {
+    simulation.run(tick, slow, patient)
+    if simulation.open_count() == line_count { was_full = true }
+    expect simulation.lines.size <= line_count
+    expect simulation.totals.applicants() + simulation.open_count() == simulation.arrivals
+  }
+
+  expect was_full and simulation.arrivals < 60
+}
+
+test "old records are dropped, and stay in the totals" {
+  down = per_lookup(_ => Service { delay: 500, is_down: true })
+  simulation = after(500_000, services: down)
+  expect simulation.totals.applicants() == 250 and simulation.records.size == 200
+  expect simulation.find(50) is none and simulation.find(51) is not none
+}
+
+test "the console costs less than buying everything, whether services are quick or slow" {
+  delay = each(1_000, 6_000, 20_000)
+  simulation = after(300_000, services: per_lookup(_ => Service { delay }))
+  expect simulation.totals.cost() * 100 < simulation.yardstick.cost() * 80
+}
