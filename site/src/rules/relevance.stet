@@ -7,13 +7,9 @@ import ./rating { full_price }
 // All that decides whether a lookup can matter.
 pub data Position { known: Knowledge, can_answer: PerLookup<Bool>, tolerance: Tolerance }
 
-pub table Relevance | explanation: Str {
-  known             | "Already known"
-  same_price        | "No answer would change the price"
-  out_of_reach      | "Can't answer in time"
-  same_outcome      | "Wouldn't help while another answer is missing"
-  useful            | "Could change the outcome"
-}
+// Every case but the last is a reason not to buy. With `same_outcome`, the answer would change the
+// full price, but another that's out of reach leaves the console doing the same thing anyway.
+pub type Relevance = known | same_price | out_of_reach | same_outcome | useful
 
 // How the case would end if `risk` were the truth, and every service that can answer did. That's a
 // quote at some price, or none for a referral.

@@ -1,0 +1,106 @@
+// Puts a case into words.
+import ./figures { lookup_list, money, seconds }
+import ../rules/applicants { Form }
+import ../rules/case { Case }
+import ../rules/lookups { Dollars, Lookup, answer_name }
+
+pub fn home_text(form: Form) -> Text { "{form.era.label} {form.setting.label}" }
+
+pub table Status | label: Str {
+  asking         | "Asking"
+  waiting        | "Waiting"
+  quoted         | "Quoted"
+  referred       | "Referred"
+  left           | "Left"
+}
+
+pub data Headline { status: Status, title: Text, detail: Text }
+
+// Asking takes no time, so it's shown for this long, or nobody would see it.
+const asking_shown_for = 800
+
+pub fn headline(case: Case) -> Headline {
+  match case.stage {
+    :open => open_headline(case)
+    :quoted(price) => Headline {
+      status: :quoted,
+      title: "Quoted {money(price)}",
+      detail: accuracy(case, price),
+    }
+    :referred => Headline { status: :referred, title: "Referred", detail: referral_reason(case) }
+    :left => Headline { status: :left, title: "Left", detail: "after {seconds(case.waited)}" }
+  }
+}
+
+fn open_headline(case: Case) -> Headline {
+  if case.decisions.last() is some(latest)
+      and latest.choices[0].move is :ask(lookups)
+      and case.waited < latest.at + asking_shown_for {
+    return Headline { status: :asking, title: "Asking", detail: "for {lookup_list(lookups)}" }
+  }
+
+  pending = case.calls.filter(call => call.reply == :pending).map(call => call.lookup)
+  Headline {
+    status: :waiting,
+    title: "Waiting {seconds(case.waited)}",
+    detail: "for {lookup_list(pending)}",
+  }
+}
+
+fn accuracy(case: Case, price: Dollars) -> Text {
+  full = case.full_price() else panic("only eligible applicants are quoted")
+  if price > full { return "{money(price - full)} too high" }
+  if price < full { "{money(full - price)} too low" } else { "exactly right" }
+}
+
+fn referral_reason(case: Case) -> Str {
+  if case.known.price_range() is none { return "ineligible" }
+  if case.known.may_be_ineligible() { "may be ineligible" } else { "price too uncertain" }
+}
+
+pub type LookupState = given | asking | answered | failed | abandoned | skipped | unavailable
+
+// `progress` goes from 0 to 1 in the service's average delay.
+pub data LookupNews { state: LookupState, text: Text, progress: F64 = 0.0 }
+
+pub fn lookup_news(case: Case, lookup: Lookup) -> LookupNews {
+  call = case.calls.last_where(it => it.lookup == lookup) else return unbought_news(case, lookup)
+  progress = min(call.request.progress, 1.0)
+  lasted = seconds(call.lasted)
+  match call.reply {
+    :answered => LookupNews {
+      state: :answered,
+      text: "Answered “{known_answer(case, lookup)}” in {lasted}",
+    }
+    :failed => LookupNews { state: :failed, text: "Failed after {lasted}" }
+    :pending if case.is_open() => LookupNews {
+      state: :asking,
+      text: "Asked {lasted} ago",
+      progress,
+    }
+    :pending => LookupNews {
+      state: :abandoned,
+      text: "Paid for, and dropped after {lasted}",
+      progress,
+    }
+  }
+}
+
+fn unbought_news(case: Case, lookup: Lookup) -> LookupNews {
+  latest = case.decisions.last() else panic("a case opens with a decision")
+  (state, text): (LookupState, Str) = match latest.position.relevance(lookup) {
+    :known => (:given, "Known from the form")
+    :same_price => (:skipped, "Not bought: no answer would change the price")
+    :same_outcome => (:skipped, "Not bought: no use without another answer")
+    :out_of_reach => (:unavailable, "Not bought: the service can't answer in time")
+    :useful if case.is_open() => (:skipped, "Held back for now")
+    :useful if case.stage == :left => (:skipped, "Held back until the customer left")
+    :useful => (:skipped, "Not bought: not worth the fee and the wait")
+  }
+
+  LookupNews { state, text }
+}
+
+fn known_answer(case: Case, lookup: Lookup) -> Str {
+  answer_name(lookup, case.known.spans.get(lookup).best)
+}

@@ -1,0 +1,60 @@
+import ../rules/applicants { Applicant }
+import ../rules/helpers { by_the_river, finished, flood_service }
+import ../rules/lookups { Grade, Risk }
+import ../rules/policy { Policy }
+import ../rules/services { Service, healthy }
+
+const flood_down = flood_service(Service { delay: 500, is_down: true })
+
+fn told(case: Case) -> Text { "{headline(case).title}, {headline(case).detail}" }
+
+fn living(form: Form, flood: Grade = 0) -> Applicant {
+  Applicant { ..by_the_river(1), form, truth: Risk { flood, building: 0, claims: 0 } }
+}
+
+const suburban = Form { value: 500, setting: :suburb, era: :new, history: :renewing }
+
+test "an open case is asking, and then waiting" {
+  var case = Case(by_the_river(1), healthy, Policy {})
+  expect told(case) == "Asking, for flood"
+  for _ in 0..10 { case.advance(healthy, Policy {}) }
+  expect told(case) == "Waiting 1.0 s, for flood"
+  expect lookup_news(case, :flood).text == "Asked 1.0 s ago"
+  expect lookup_news(case, :flood).progress.to_fixed(2) == "0.50"
+}
+
+test "a quote says how far off it was, and which way" {
+  expect told(finished(by_the_river(2))) == "Quoted $1,680, exactly right"
+  expect told(finished(living(suburban), services: flood_down)) == "Quoted $1,237, $37 too high"
+  expect told(finished(living(suburban, flood: 1), services: flood_down))
+    == "Quoted $1,237, $59 too low"
+}
+
+test "a referral gives its reason" {
+  expect told(finished(by_the_river(3))) == "Referred, ineligible"
+  expect told(finished(by_the_river(1), services: flood_down)) == "Referred, may be ineligible"
+  in_a_valley = living(Form { ..suburban, setting: :valley })
+  expect told(finished(in_a_valley, services: flood_down)) == "Referred, price too uncertain"
+}
+
+test "a customer who leaves takes the call with them" {
+  slow = flood_service(Service { delay: 10_000 })
+  case = finished(by_the_river(1, patience: 4_000), services: slow)
+  expect told(case) == "Left, after 4.1 s"
+  expect lookup_news(case, :flood).text == "Paid for, and dropped after 4.0 s"
+}
+
+test "a lookup that isn't bought says why" {
+  expect lookup_news(finished(by_the_river(1)), :claims).text == "Known from the form"
+  expect lookup_news(finished(living(Form { ..suburban, value: 100 })), :flood).text
+    == "Not bought: no answer would change the price"
+
+  slow = flood_service(Service { delay: 15_000 })
+  expect lookup_news(finished(living(suburban), services: slow), :flood).text
+    == "Not bought: not worth the fee and the wait"
+
+  stuck =
+    finished(living(Form { ..suburban, setting: :valley, era: :modern }), services: flood_down)
+  expect lookup_news(stuck, :flood).text == "Not bought: the service can't answer in time"
+  expect lookup_news(stuck, :building).text == "Not bought: no use without another answer"
+}
