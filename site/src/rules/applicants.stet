@@ -45,7 +45,7 @@ pub data Applicant { id: Int, name: Text, form: Form, truth: Risk, patience: Mil
 const given_names: List<Text> = [
   "Ada", "Amir", "Bea", "Carlos", "Chen", "Dara", "Elena", "Femi", "Grace", "Hugo", "Imani",
   "Jonas", "Keiko", "Leila", "Marco", "Nadia", "Omar", "Priya", "Rosa", "Sam", "Tomas", "Uma",
-  "Vik", "Wren",
+  "Wren",
 ]
 
 const family_names: List<Text> = [
@@ -64,10 +64,15 @@ pub fn applicant(id: Int) -> Applicant {
     claims: draw_grade(edit rng, spans.claims),
   }
 
-  given = given_names[rng.below(given_names.size)]
-  family = family_names[rng.below(family_names.size)]
   patience = rng.between(least_patience, most_patience)
-  Applicant { id, name: "{given} {family}", form, truth, patience }
+  Applicant { id, name: name_for(id), form, truth, patience }
+}
+
+// The lists' sizes share no factor, so no name comes round again for hundreds of applicants.
+fn name_for(id: Int) -> Text {
+  given = given_names[id.floor_mod(given_names.size)]
+  family = family_names[(id * 7).floor_mod(family_names.size)]
+  "{given} {family}"
 }
 
 fn draw_form(edit rng: Rng) -> Form {

@@ -13,3 +13,5 @@ test "some applicants are ineligible, and most aren't" {
   refused = List.filled_by(1_000, id => applicant(id)).count(it => not is_eligible(it.truth))
   expect 30 <= refused <= 100
 }
+
+expect Set.of(List.filled_by(400, name_for)).size == 400
