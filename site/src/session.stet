@@ -1,6 +1,6 @@
 // The page's state, and the clock that drives it.
 import ./rules/policy { Policy }
-import ./rules/services { Millis, healthy, tick }
+import ./rules/services { Millis, Services, healthy, tick }
 import ./rules/simulation { Simulation }
 
 // The page opens part of the way into a calm run, so that there's something to compare trouble
@@ -49,3 +49,7 @@ pub fn step_one_second() {
 
 // The same applicants come again, and the analyst's settings stay as they are.
 pub fn start_over() { @simulation = Simulation() }
+
+pub fn set_services(chosen: Services) { @services = chosen }
+
+pub fn set_policy(chosen: Policy) { @policy = chosen }

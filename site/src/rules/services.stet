@@ -21,6 +21,19 @@ pub const healthy = Services {
   claims: Service { delay: 1_500 },
 }
 
+pub table Health | label: Str {
+  healthy        | "Healthy"
+  slow           | "Slow"
+  flaky          | "Flaky"
+  down           | "Down"
+}
+
+pub fn Service.health(self) -> Health {
+  if @is_down { return :down }
+  if @failure_percent > 0 { return :flaky }
+  if @delay >= 5_000 { :slow } else { :healthy }
+}
+
 // A call takes between these percentages of its service's delay.
 const fastest_percent = 60
 const slowest_percent = 140
