@@ -40,3 +40,9 @@ html, body { background: light-dark(#f1f4f8, #0d1015); font-variant-numeric: tab
 .tone-quoted { color: var(--success); }
 .tone-referred { color: var(--warning); }
 .tone-left { color: var(--destructive); }
+
+.expense-lookups { --expense: var(--price); }
+.expense-mispricing { --expense: var(--mispriced); }
+.expense-referrals { --expense: var(--referred); }
+.expense-lost { --expense: var(--left); }
+.swatch[class*="expense-"] { background: var(--expense); }

@@ -2,10 +2,12 @@ import widgets/tooltips
 import ./views/board { Board }
 import ./views/controls { PolicyPanel, ServicesPanel }
 import ./views/top_bar { TopBar }
+import ./views/totals { Totals }
 
 view Page() {
   <div class="console">
     <TopBar/>
+    <Totals/>
     <main class="workspace">
       <div class="controls"><ServicesPanel/><PolicyPanel/></div>
       <Board/>

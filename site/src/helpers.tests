@@ -17,3 +17,21 @@ pub fn step(tab: BrowserTab, seconds: Int) {
 }
 
 pub fn time_shown(tab: BrowserTab) -> Text { tab.texts(css("[role=timer]"))[0] }
+
+// The page at 0:20. Every service was slow from the start, and building details went down at 0:14.
+// Three cases are open, and these seven have finished, in this order.
+//   4 Chen Ito         fees $26  left
+//   1 Amir Haddad      fees $26  quoted $1,200
+//   2 Bea Okafor       fees $18  quoted $549
+//   7 Femi Jensen      fees $26  referred
+//   8 Grace Quinn      no fees   referred
+//   3 Carlos Baptiste  fees $26  quoted $1,391, for a full price of $1,372
+//   5 Dara Patel       fees $26  quoted $738, for a full price of $732
+pub fn open_after_trouble() -> BrowserTab {
+  tab = open_at_start()
+  tab.click("Everything slow")
+  step(tab, 14)
+  tab.click("Building details online")
+  step(tab, 6)
+  tab
+}
