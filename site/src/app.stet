@@ -1,6 +1,7 @@
 import widgets/tooltips
 import ./views/board { Board }
 import ./views/controls { PolicyPanel, ServicesPanel }
+import ./views/inspector { Inspector }
 import ./views/top_bar { TopBar }
 import ./views/totals { Totals }
 
@@ -11,6 +12,7 @@ view Page() {
     <main class="workspace">
       <div class="controls"><ServicesPanel/><PolicyPanel/></div>
       <Board/>
+      <Inspector/>
     </main>
     <tooltips.Tooltips/>
   </div>

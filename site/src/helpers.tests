@@ -35,3 +35,10 @@ pub fn open_after_trouble() -> BrowserTab {
   step(tab, 6)
   tab
 }
+
+pub fn pick(tab: BrowserTab, name: Str) { tab.click(css(".who strong", text: name)) }
+
+// Reads a numeric attribute of a drawing, to the nearest whole unit.
+pub fn measure(tab: BrowserTab, selector: Str, name: Str) -> F64? {
+  (try tab.attribute(css(selector), name)).to_float()?.round()
+}

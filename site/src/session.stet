@@ -1,4 +1,5 @@
 // The page's state, and the clock that drives it.
+import ./rules/case { Case }
 import ./rules/policy { Policy }
 import ./rules/services { Millis, Services, healthy, tick }
 import ./rules/simulation { Simulation }
@@ -21,6 +22,14 @@ pub var simulation = warmed_up()
 pub var speed = Speed.normal
 pub var is_paused = false
 
+// This is a copy, so that a case can be read for as long as she likes after its record is dropped.
+pub var inspected: Case? = @simulation.latest_case()
+pub var is_following = true
+
+// How long the inspected case has been over. While following, it gives way after `reading_time`.
+var time_since_end: Millis = 0
+const reading_time: Millis = 5_000
+
 fn warmed_up() -> Simulation {
   var fresh = Simulation()
   fresh.run(warm_up, healthy, Policy {})
@@ -36,7 +45,32 @@ task keep_time {
   }
 }
 
-fn advance(time: Millis) { @simulation.run(time, @services, @policy) }
+fn advance(time: Millis) {
+  @simulation.run(time, @services, @policy)
+  if @inspected is some(case) {
+    if case.is_open() { refresh(case.applicant.id) } else { @time_since_end += time }
+  }
+
+  is_read = @inspected is none or @time_since_end >= reading_time
+  if @is_following and is_read and @simulation.latest_case() is some(case) { show(case) }
+}
+
+fn refresh(id: Int) { @inspected = @simulation.find(id) }
+
+fn show(case: Case) {
+  @inspected = case
+  @time_since_end = 0
+}
+
+pub fn inspect(id: Int) {
+  if @simulation.find(id) is some(case) { show(case) }
+  @is_following = false
+}
+
+pub fn set_following(is_on: Bool) {
+  @is_following = is_on
+  if is_on and @simulation.latest_case() is some(case) { show(case) }
+}
 
 pub fn toggle_pause() { @is_paused = not @is_paused }
 
@@ -48,7 +82,11 @@ pub fn step_one_second() {
 }
 
 // The same applicants come again, and the analyst's settings stay as they are.
-pub fn start_over() { @simulation = Simulation() }
+pub fn start_over() {
+  @simulation = Simulation()
+  @inspected = none
+  @is_following = true
+}
 
 pub fn set_services(chosen: Services) { @services = chosen }
 

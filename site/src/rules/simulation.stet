@@ -42,6 +42,11 @@ pub fn Simulation.find(self, id: Int) -> read Case? {
   @records.first_where(record => record.case.applicant.id == id)?.case
 }
 
+// The newest case that's open, or else the newest of all.
+pub fn Simulation.latest_case(self) -> read Case? {
+  @lines.max_by(line => (line.case.is_open(), line.arrived))?.case
+}
+
 fn Simulation.serve(edit self, line: Int, services: Services, policy: Policy) {
   if not @lines[line].case.is_open() { return }
   @lines[line].case.advance(services, policy)

@@ -12,8 +12,13 @@ ol > li:last-child { border-bottom: 1px solid var(--border); }
   width: 100%;
   min-height: 3.25rem;
   padding: 0.3rem 0.5rem;
+  border-radius: 0.4rem;
   text-align: start;
 }
+.line:hover { background: var(--muted); }
+.line[aria-pressed="true"] { box-shadow: inset 0 0 0 1.5px var(--price); }
+/* Finished cases fade, so that the open ones stand out. */
+.line:not(.open) > * { --price: light-dark(#7590b8, #62789a); }
 .line.open { background: color-mix(in oklab, var(--price) 8%, transparent); }
 
 .who, .verdict { display: grid; min-width: 0; line-height: 1.35; white-space: nowrap; }

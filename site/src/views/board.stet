@@ -25,7 +25,12 @@ pub view Board() {
 view Line(case: Case) {
   live news = headline(case)
 
-  <div class="line" class.open={case.is_open()}>
+  <button
+    class="plain line"
+    class.open={case.is_open()}
+    aria-pressed={session.inspected?.applicant.id == case.applicant.id}
+    on.click={session.inspect(case.applicant.id)}
+  >
     <span class="who">
       <strong>{case.applicant.name}</strong>
       <small>{home_text(case.applicant.form)}</small>
@@ -38,7 +43,7 @@ view Line(case: Case) {
       <strong class="tone-{@news.status.name}">{@news.title}</strong>
       <small>{@news.detail}</small>
     </span>
-  </div>
+  </button>
 }
 
 view CaseLookup(case: Case, lookup: Lookup) {

@@ -14,7 +14,7 @@ h3 small { font-weight: 400; color: var(--muted-foreground); }
 .health-down { color: var(--destructive); }
 
 .slider { grid-template-columns: 3.4rem minmax(0, 1fr) 2.9rem; align-items: center; gap: 0 0.5rem; font-weight: 400; }
-.slider input { width: 100%; min-height: 1.4rem; height: 1.4rem; }
+.slider input { grid-column: 2; width: 100%; min-height: 1.4rem; height: 1.4rem; }
 .slider .name { font-size: 0.82rem; color: var(--muted-foreground); }
 .slider .amount { font-weight: 600; text-align: end; white-space: nowrap; }
 
