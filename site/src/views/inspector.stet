@@ -1,4 +1,5 @@
 // Everything about one case, and why the console did what it did.
+import ./decisions { Decisions }
 import ./funnel { Funnel }
 import ./lookup_mark { LookupMark }
 import ../rules/case { Case }
@@ -60,6 +61,7 @@ view CaseDetails(case: Case) {
   <ul class="answers">
     for lookup in Lookup.all { <Answers case={case} lookup={lookup}/> }
   </ul>
+  <Decisions case={case}/>
 }
 
 view Answers(case: Case, lookup: Lookup) {

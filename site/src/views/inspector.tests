@@ -3,7 +3,7 @@ import ../helpers { open_after_trouble, open_at_start, pick, step }
 
 with test_tabs
 
-const name = css("#inspector h3")
+const name = css(".person h3")
 
 test "the inspector shows what's known about whoever is picked" {
   tab = open_after_trouble()
