@@ -1,6 +1,7 @@
 import widgets/tooltips
 import ./views/board { Board }
 import ./views/controls { PolicyPanel, ServicesPanel }
+import ./views/cost_chart { CostChart }
 import ./views/inspector { Inspector }
 import ./views/top_bar { TopBar }
 import ./views/totals { Totals }
@@ -11,7 +12,7 @@ view Page() {
     <Totals/>
     <main class="workspace">
       <div class="controls"><ServicesPanel/><PolicyPanel/></div>
-      <Board/>
+      <div class="live"><Board/><CostChart/></div>
       <Inspector/>
     </main>
     <tooltips.Tooltips/>

@@ -20,8 +20,8 @@ pub fn time_shown(tab: BrowserTab) -> Text { tab.texts(css("[role=timer]"))[0] }
 
 // The page at 0:20. Every service was slow from the start, and building details went down at 0:14.
 // Three cases are open, and these seven have finished, in this order.
-//   4 Chen Ito         fees $26  left
 //   1 Amir Haddad      fees $26  quoted $1,200
+//   4 Chen Ito         fees $26  left
 //   2 Bea Okafor       fees $18  quoted $549
 //   7 Femi Jensen      fees $26  referred
 //   8 Grace Quinn      no fees   referred

@@ -2,8 +2,10 @@
 import ./applicants { applicant }
 import ./books { Tally, tally_of }
 import ./case { Case }
+import ./lookups { per_lookup }
 import ./policy { Policy }
 import ./services { Millis, Services, tick }
+import ./trend { Sample, Trend, cases_per_sample, sample_interval }
 import ./yardstick { yardstick }
 
 pub const line_count = 8
@@ -23,6 +25,7 @@ pub type Simulation {
   pub readonly records: List<Record> = [],
   pub readonly totals: Tally = Tally {},
   pub readonly yardstick: Tally = Tally {},
+  pub readonly trend: Trend = Trend {},
   arrivals: Int = 0,
   next_arrival: Millis = 0,
 }
@@ -34,6 +37,7 @@ pub fn Simulation.run(edit self, time: Millis, services: Services, policy: Polic
     @now += tick
     for line in 0..@lines.size { @serve(line, services, policy) }
     if @now >= @next_arrival { @admit(services, policy) }
+    if @now % sample_interval == 0 { @trend.add(@sample(services)) }
   }
 }
 
@@ -88,4 +92,15 @@ fn Simulation.book_if_finished(edit self, line: Int, services: Services, policy:
   @yardstick.add(record.yardstick)
   @records.push(record)
   if @records.size > records_kept { _ = @records.remove(0) }
+}
+
+fn Simulation.sample(self, services: Services) -> Sample {
+  health = per_lookup(lookup => services.get(lookup).health())
+  var sample = Sample { at: @now, recent: Tally {}, yardstick: Tally {}, health }
+  for record in @records[max(0, @records.size - cases_per_sample)..] {
+    sample.recent.add(record.tally)
+    sample.yardstick.add(record.yardstick)
+  }
+
+  sample
 }

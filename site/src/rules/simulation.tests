@@ -1,4 +1,3 @@
-import ./lookups { per_lookup }
 import ./services { Service, healthy }
 
 fn after(time: Millis, services: Services = healthy, policy: Policy = Policy {}) -> Simulation {
@@ -53,4 +52,13 @@ test "the console costs less than buying everything, whether services are quick 
   delay = each(1_000, 6_000, 20_000)
   simulation = after(300_000, services: per_lookup(_ => Service { delay }))
   expect simulation.totals.cost() * 100 < simulation.yardstick.cost() * 80
+}
+
+test "a sample covers the latest twenty cases" {
+  simulation = after(100_000)
+  latest = simulation.records.reversed()[..20]
+  sample = simulation.trend.samples.last() else panic("there are samples")
+  expect sample.at == 100_000 and sample.recent.applicants() == 20
+  expect sample.recent.cost() == latest.sum(record => record.tally.cost())
+  expect sample.yardstick.cost() == latest.sum(record => record.yardstick.cost())
 }

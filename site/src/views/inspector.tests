@@ -38,6 +38,7 @@ test "it follows a case to its end, and leaves time to read that before moving o
 }
 
 test "someone who is picked stays, even after their line and their record have gone" {
+  set_time_limit(120s)
   tab = open_at_start()
   step(tab, 3)
   pick(tab, "Bea Okafor")

@@ -1,0 +1,35 @@
+.caption, .dollars, .times { font-size: 0.78rem; color: var(--muted-foreground); }
+.chart { display: grid; grid-template-columns: 2.2rem minmax(0, 1fr); gap: 2px 0.4rem; margin: 0.25rem 0.6rem 0 0; }
+.dollars { display: grid; align-content: space-between; justify-items: end; margin-block: 0 0.4rem; line-height: 0; }
+.times { grid-column: 2; display: flex; justify-content: space-between; }
+.times span { display: flex; justify-content: center; width: 0; }
+
+.plot { position: relative; height: 7.5rem; margin-bottom: 0.4rem; cursor: crosshair; }
+.plot svg { display: block; width: 100%; height: 100%; overflow: visible; }
+.grid, polyline { fill: none; vector-effect: non-scaling-stroke; }
+.grid { stroke: var(--border); }
+polygon { fill: var(--expense); fill-opacity: 0.88; }
+polyline { stroke: var(--foreground); stroke-width: 1.5; stroke-dasharray: 4 3; }
+.cursor { position: absolute; inset-block: 0; border-left: 1px solid var(--foreground); pointer-events: none; }
+
+.service { display: grid; place-items: center end; color: var(--muted-foreground); }
+.service :global(svg) { width: 0.8rem; height: 0.8rem; }
+.strip { position: relative; height: 0.9rem; }
+.spell {
+  position: absolute;
+  inset-block: 0;
+  overflow: hidden;
+  border-radius: 2px;
+  font-size: 0.66rem;
+  font-weight: 600;
+  line-height: 0.9rem;
+  text-indent: 0.3rem;
+}
+.is-healthy { background: var(--muted); color: var(--muted-foreground); font-weight: 400; }
+.is-slow, .is-flaky { background: color-mix(in oklab, var(--referred) 40%, var(--card)); }
+.is-down { background: color-mix(in oklab, var(--left) 40%, var(--card)); }
+
+.readout { justify-content: space-between; }
+.readout li { display: grid; grid-template-columns: auto auto; gap: 0 0.35rem; }
+.readout b { grid-column: 2; color: var(--foreground); font-size: 0.9rem; font-weight: 600; }
+.dashes { width: 1rem; border-top: 1.5px dashed var(--foreground); }

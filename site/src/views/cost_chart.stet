@@ -1,0 +1,129 @@
+// Cost per applicant over the last five minutes, above the services' health at the time.
+import ./lookup_mark { LookupIcon }
+import ../rules/books { Expense }
+import ../rules/lookups { Lookup }
+import ../rules/services { Millis }
+import ../rules/trend { Sample, Trend, cases_per_sample, time_kept }
+import ../session
+import ../words/figures { clock, money, money_with_cents }
+
+// The plot is 100 units each way, and is stretched to fit, so positions are also percentages.
+fn x_of(trend: Trend, time: Millis) -> F64 { F64((time - trend.start()) * 100) / F64(time_kept) }
+
+fn line_through(trend: Trend, cost_of: fn(Sample) -> F64) -> List<(F64, F64)> {
+  ceiling = F64(trend.ceiling())
+  trend.samples
+    .filter(sample => sample.recent.applicants() > 0)
+    .map(sample => (x_of(trend, sample.at), 100.0 - cost_of(sample) * 100.0 / ceiling))
+}
+
+// The line along the top of the first `layers` expenses, when they're stacked.
+fn stack_line(trend: Trend, layers: Int) -> List<(F64, F64)> {
+  line_through(
+    trend,
+    sample => sample.recent.per_applicant(
+      Expense.all[..layers].sum(it => sample.recent.spent_on(it))
+    ),
+  )
+}
+
+fn layer_outline(trend: Trend, expense: Expense) -> Text {
+  points(stack_line(trend, Int(expense) + 1) + stack_line(trend, Int(expense)).reversed())
+}
+
+fn points(line: [(F64, F64)]) -> Text {
+  line.map(((x, y)) => "{x.to_fixed(1)},{y.to_fixed(1)}").join(" ")
+}
+
+pub view CostChart() {
+  // How far across the plot the pointer is, from 0 to 1.
+  var pointer: F64? = none
+
+  live trend = session.simulation.trend
+  live shown = match @pointer {
+    some(share) =>
+      @trend.nearest(@trend.start() + (share * F64(time_kept)).to_int_clamped(0, time_kept))
+    none => @trend.samples.last()
+  }
+
+  <section class="panel" aria-label="Cost over time">
+    <header>
+      <h2>"Cost over time"</h2>
+      <small class="caption">
+        "Per applicant, over the latest {cases_per_sample} cases"
+        if @shown is some(sample) { " at {clock(sample.at)}" }
+      </small>
+    </header>
+    <div class="chart">
+      <div class="dollars">
+        for halves in reverse 0..=2 { <span>{money(@trend.ceiling() * halves / 2)}</span> }
+      </div>
+      <div
+        class="plot"
+        on.pointermove={@pointer = event.x / event.width}
+        on.pointerleave={@pointer = none}
+      >
+        <Plot trend={@trend}/>
+        if @pointer is not none and @shown is some(sample) {
+          <span class="cursor" style.left="{x_of(@trend, sample.at)}%"></span>
+        }
+      </div>
+      for lookup in Lookup.all { <HealthStrip trend={@trend} lookup={lookup}/> }
+      <div class="times">
+        for minute in 0..=time_kept / 60_000 {
+          <span>{clock(@trend.start() + minute * 60_000)}</span>
+        }
+      </div>
+    </div>
+    <Readout sample={@shown}/>
+  </section>
+}
+
+view Plot(trend: Trend) {
+  <svg
+    viewBox="0 0 100 100"
+    preserveAspectRatio="none"
+    role="img"
+    aria-label="The four expenses, stacked, and the cost of buying every lookup"
+  >
+    <path class="grid" d="M 0 0 H 100 M 0 50 H 100 M 0 100 H 100"/>
+    for expense in Expense.all {
+      <polygon class="expense-{expense.name}" points={layer_outline(trend, expense)}/>
+    }
+    <polyline points={points(line_through(trend, sample => sample.yardstick.average_cost()))}/>
+  </svg>
+}
+
+view HealthStrip(trend: Trend, lookup: Lookup) {
+  <span class="service" data-tip={lookup.title}><LookupIcon lookup={lookup}/></span>
+  <div class="strip" role="group" aria-label="{lookup.title} over time">
+    for i, spell in trend.spells(lookup) key i {
+      <span
+        class="spell is-{spell.health.name}"
+        style.left="{x_of(trend, spell.from)}%"
+        style.right="{100.0 - x_of(trend, spell.to)}%"
+      >
+        {spell.health.label}
+      </span>
+    }
+  </div>
+}
+
+view Readout(sample: Sample?) {
+  <ul class="legend readout">
+    for expense in Expense.all {
+      <li>
+        <span class="swatch expense-{expense.name}"></span>
+        {expense.title}
+        <Amount cost={sample.map(it => it.recent.per_applicant(it.recent.spent_on(expense)))}/>
+      </li>
+    }
+    <li>
+      <span class="dashes"></span>
+      "Buying every lookup"
+      <Amount cost={sample.map(it => it.yardstick.average_cost())}/>
+    </li>
+  </ul>
+}
+
+view Amount(cost: F64?) { <b>{money_with_cents(cost else 0.0)}</b> }

@@ -1,0 +1,55 @@
+import test_tabs { css }
+import ../helpers { open_after_trouble, open_at_start, step }
+
+with test_tabs
+
+fn corners(outline: Text?) -> List<Text> { (outline else "").words().list().map(it => "{it}") }
+
+test "the chart is empty at the start" {
+  tab = open_at_start()
+  step(tab, 2)
+  expect tab.attribute(css("polyline"), "points") == ""
+  expect tab.texts(css(".dollars span")) == ["$60", "$30", "$0"]
+  expect tab.texts(css(".times span")) == ["0:00", "1:00", "2:00", "3:00", "4:00", "5:00"]
+}
+
+test "the readout shares each expense among the finished cases" {
+  tab = open_after_trouble()
+  expect tab.texts(css(".caption")) == ["Per applicant, over the latest 20 cases at 0:20"]
+
+  // These are $148, $25, $160, $180 and $578, each divided by 7.
+  expect tab.texts(css(".readout b")) == ["$21.14", "$3.57", "$22.86", "$25.71", "$82.57"]
+}
+
+test "the layers are stacked in order, and the yardstick is drawn to the same scale" {
+  tab = open_after_trouble()
+
+  // The peak is at 0:12, when buying everything had cost $258 for three cases.
+  expect tab.texts(css(".dollars span")) == ["$100", "$50", "$0"]
+
+  // At 0:20, which is 6.7% across, the layers' tops are at $21.14, $24.71, $47.57 and $73.29.
+  edges = ["6.7,100.0", "6.7,78.9", "6.7,75.3", "6.7,52.4", "6.7,26.7"]
+  for i, expense in Expense.all {
+    outline = corners(tab.attribute(css("polygon.expense-{expense.name}"), "points"))
+    expect outline.filter(it => it.starts_with("6.7,")) == [edges[i + 1], edges[i]]
+  }
+
+  expect corners(tab.attribute(css("polyline"), "points")).last() == "6.7,17.4"
+}
+
+test "each service's strip shows its own troubles" {
+  tab = open_after_trouble()
+  expect tab.texts(css("[aria-label='Flood risk over time'] .spell")) == ["Slow"]
+  expect tab.texts(css("[aria-label='Building details over time'] .spell")) == ["Slow", "Down"]
+}
+
+test "pointing at the chart reads an earlier moment, until the pointer leaves" {
+  set_time_limit(120s)
+  tab = open_after_trouble()
+  width = tab.bounding_box(css(".plot")).width
+  tab.point_at(css(".plot"), width * 12.0 / 300.0, 20.0)
+  expect tab.texts(css(".caption")) == ["Per applicant, over the latest 20 cases at 0:12"]
+  expect tab.texts(css(".readout b")) == ["$23.33", "$0.00", "$0.00", "$60.00", "$86.00"]
+  tab.hover("Resume")
+  expect tab.texts(css(".caption")) == ["Per applicant, over the latest 20 cases at 0:20"]
+}
