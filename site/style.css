@@ -46,3 +46,5 @@ html, body { background: light-dark(#f1f4f8, #0d1015); font-variant-numeric: tab
 .expense-referrals { --expense: var(--referred); }
 .expense-lost { --expense: var(--left); }
 .swatch[class*="expense-"] { background: var(--expense); }
+
+.ledger tr { --row-background: var(--card); }

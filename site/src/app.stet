@@ -3,6 +3,7 @@ import ./views/board { Board }
 import ./views/controls { PolicyPanel, ServicesPanel }
 import ./views/cost_chart { CostChart }
 import ./views/inspector { Inspector }
+import ./views/ledger { Ledger }
 import ./views/top_bar { TopBar }
 import ./views/totals { Totals }
 
@@ -13,7 +14,8 @@ view Page() {
     <main class="workspace">
       <div class="controls"><ServicesPanel/><PolicyPanel/></div>
       <div class="live"><Board/><CostChart/></div>
-      <Inspector/>
+      <div class="close-up"><Inspector/></div>
+      <div class="history"><Ledger/></div>
     </main>
     <tooltips.Tooltips/>
   </div>

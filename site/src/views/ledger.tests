@@ -1,0 +1,47 @@
+import test_tabs { css, open_tab, wait }
+import ../helpers { open_after_trouble }
+
+with test_tabs
+
+const names = css(".ledger tbody button")
+
+test "the ledger lists each finished case, newest arrival first" {
+  tab = open_after_trouble()
+  expect tab.texts(names) == [
+    "Grace Quinn", "Femi Jensen", "Dara Patel", "Chen Ito", "Carlos Baptiste", "Bea Okafor",
+    "Amir Haddad",
+  ]
+  expect tab.texts(css(".ledger tbody strong"))
+    == ["$80", "$106", "$32", "$206", "$45", "$18", "$26"]
+  expect tab.texts(css(".ledger tbody tr:nth-child(5) > *")) == [
+    "3", "Carlos Baptiste", "Quoted $1,391", "$1,372 – $1,422", "$1,372", "12.2 s", "$26", "$19",
+    "$45",
+  ]
+}
+
+test "costs sort as numbers, and a name opens its case" {
+  tab = open_after_trouble()
+  tab.click(css(".ledger th button", text: "Total cost"))
+  expect tab.texts(css(".ledger tbody strong"))
+    == ["$18", "$26", "$32", "$45", "$80", "$106", "$206"]
+
+  // Chen's line has been given to someone else by now.
+  tab.click(css(".ledger button", text: "Chen Ito"))
+  expect tab.texts(css(".person h3")) == ["Chen Ito"]
+}
+
+test "a search narrows the list" {
+  tab = open_after_trouble()
+  tab.type(css(".ledger input[type=search]"), "okafor")
+  wait(1s)
+  expect tab.texts(names) == ["Bea Okafor"]
+}
+
+test "starting over from a later page leaves the ledger usable" {
+  tab = open_tab("/")
+  tab.click("Next page")
+  tab.click("Start over")
+  expect tab.count(names) == 0
+  wait(3s)
+  expect tab.texts(names) == ["Amir Haddad"]
+}
