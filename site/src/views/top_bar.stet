@@ -3,7 +3,7 @@ import icons { Icon }
 import ../session { Speed }
 import ../words/figures { clock }
 
-pub view TopBar() {
+pub view TopBar(on.explain) {
   <header>
     <div class="mark"><Icon name={icons.umbrella}/></div>
     <hgroup>
@@ -46,6 +46,7 @@ pub view TopBar() {
       >
         <Icon name={icons.rotate_ccw}/>
       </button>
+      <button on.click={on.explain()}>"How it works"</button>
     </div>
   </header>
 }

@@ -1,0 +1,96 @@
+// The rules that always hold, and a longer account of the model behind the page.
+import extra/data_table { column }
+import fields
+import icons { Icon }
+import widgets/dialog
+import ../rules/applicants { least_patience, most_patience }
+import ../rules/lookups { Grade, Lookup, answer_name, worst_grade }
+import ../rules/rating { cents_per_thousand, loading, minimum_premium }
+import ../words/figures { money, money_with_cents }
+
+const rules: List<Text> = [
+  "The full price is always inside the range.",
+  "No lookup is bought if it can't affect the outcome.",
+  "No quote goes out while a missing answer could mean ineligible.",
+]
+
+pub view RulesPanel() {
+  <section class="panel" aria-label="Rules">
+    <header><h2>"Whatever you break"</h2></header>
+    <ul class="rules">
+      for rule in rules { <li><Icon name={icons.shield_check}/>{rule}</li> }
+    </ul>
+  </section>
+}
+
+// `children` lists the keyboard shortcuts.
+pub view Guide(children: view(), on.close) {
+  <dialog.Dialog class="guide" aria-label="How it works" on.close={on.close()}>
+    <header>
+      <h2>"How it works"</h2>
+      <button class="icon ghost" aria-label="Close" on.click={on.close()}><Icon name={icons.x}/></button>
+    </header>
+    <Pricing/>
+    <Deciding/>
+    <h3>"Keys"</h3>
+    children()
+  </dialog.Dialog>
+}
+
+view Pricing() {
+  <h3>"The price"</h3>
+  <p>
+    "A year's cover costs {money_with_cents(F64(cents_per_thousand) / 100.0)} for each $1,000 of "
+    "rebuilding cost, plus a loading for each of three answers, and never less than "
+    "{money(minimum_premium)}."
+  </p>
+  <RateCard/>
+  <p>"High flood risk together with two claims is ineligible too."</p>
+  <p>
+    "The application form is free, and rules some answers out: a home on a hill doesn't flood. The "
+    "console prices every set of answers that's left, and that gives the range."
+  </p>
+}
+
+view Deciding() {
+  <h3>"Ask, wait, quote or refer"</h3>
+  <p>
+    "The console can see each service's delay and failure rate. It also knows that customers leave "
+    "after {least_patience / 1_000} to {most_patience / 1_000} seconds, but not when any one will. "
+    "After each reply, and twice a second in between, it estimates what every allowed move would "
+    "cost in fees, mispricing, referrals and lost customers, and makes the cheapest."
+  </p>
+  <h3>"The totals"</h3>
+  <p>
+    "A case is counted when it finishes, at the costs in force then. Every call is paid for, even "
+    "if it fails. Mispricing is the gap between a quote and the full price, in either direction."
+  </p>
+  <p>
+    "“Buying every lookup” is what the same applicants would have cost with all three lookups "
+    "bought at once and waited for, or a referral whenever a service is down."
+  </p>
+}
+
+data Rate { title: Text, fee: Text, best: Text, second: Text, third: Text, worst: Text }
+Rate is fields.Fields
+
+fn effect(lookup: Lookup, grade: Grade) -> Text {
+  change = if grade == worst_grade { "ineligible" } else { "+{loading(lookup, grade)}%" }
+  "{answer_name(lookup, grade)}: {change}"
+}
+
+fn rate_for(lookup: Lookup) -> Rate {
+  Rate { title: lookup.title, fee: money(lookup.fee), best: effect(lookup, 0), second: effect(lookup, 1), third: effect(lookup, 2), worst: effect(lookup, 3) }
+}
+
+const rate_columns: List<(Text, Text)> = [
+  ("title", "Lookup"), ("fee", "Fee"), ("best", "Best answer"), ("second", "Second"),
+  ("third", "Third"), ("worst", "Worst answer"),
+]
+
+view RateCard() {
+  live columns = rate_columns.map(((field, label)) => column(field, label, sortable: false))
+  live table = data_table.table(Lookup.all.map(rate_for), rate => rate.title, @columns)
+
+  <data_table.Table table={@table} label="Rate card"/>
+}
