@@ -4,6 +4,7 @@
 
 :root {
   --font-size: 14px;
+  --page: light-dark(#f1f4f8, #0d1015);
   --price: light-dark(#2a6fd6, #6aa7ff);
   --quoted: light-dark(#1c9464, #43c58f);
   --referred: light-dark(#e09a1b, #efb54a);
@@ -11,9 +12,9 @@
   --mispriced: light-dark(#9061d9, #b692f0);
 }
 
-html, body { background: light-dark(#f1f4f8, #0d1015); font-variant-numeric: tabular-nums; }
+html, body { background: var(--page); font-variant-numeric: tabular-nums; }
 
-.console { display: grid; gap: 1rem; max-width: 108rem; margin-inline: auto; padding: 1rem 1.25rem 2rem; }
+.console { display: grid; grid-template-columns: minmax(0, 1fr); gap: 1rem; max-width: 108rem; margin-inline: auto; padding: 1rem clamp(0.6rem, 1.4vw, 1.25rem) 2rem; }
 
 .panel {
   display: grid;
@@ -46,5 +47,3 @@ html, body { background: light-dark(#f1f4f8, #0d1015); font-variant-numeric: tab
 .expense-referrals { --expense: var(--referred); }
 .expense-lost { --expense: var(--left); }
 .swatch[class*="expense-"] { background: var(--expense); }
-
-.ledger tr { --row-background: var(--card); }

@@ -12,5 +12,25 @@
 .history { grid-area: history; }
 
 /* The inspector stays in view beside the ledger, whose rows open in it. */
-.close-up { grid-area: close-up; position: sticky; top: 1rem; }
-.close-up > :global(.panel) { max-height: calc(100dvh - 2rem); overflow-y: auto; }
+.close-up { grid-area: close-up; position: sticky; top: 4.75rem; }
+.close-up > :global(.panel) { max-height: calc(100dvh - 5.75rem); overflow-y: auto; }
+
+@media (max-width: 87rem) {
+  .workspace { grid-template-columns: 17.25rem minmax(0, 1fr) 21.5rem; gap: 0.75rem; }
+  .controls, .live { gap: 0.75rem; }
+}
+
+@media (max-width: 76rem) {
+  .workspace { grid-template: "controls live" "close-up close-up" "history history" / 17.25rem minmax(0, 1fr); }
+  .close-up { position: static; }
+  .close-up > :global(.panel) { max-height: none; }
+}
+
+/* In one column, the services come just before the applicants that they affect. */
+@media (max-width: 46rem) {
+  .workspace { display: flex; flex-direction: column; align-items: stretch; }
+  .controls, .live { display: contents; }
+  .controls > :global(:first-child) { order: -3; }
+  .live > :global(:first-child) { order: -2; }
+  .close-up, .live > :global(:last-child) { order: -1; }
+}

@@ -36,3 +36,29 @@ test "random use doesn't break the page" {
   set_time_limit(120s)
   open_tab("/").run_random_steps(60)
 }
+
+test "the page fits a phone, a tablet and a laptop" {
+  set_time_limit(120s)
+  tab = open_tab("/")
+  tab.click("Pause")
+  for width in [360, 768, 1280] {
+    tab.resize(width, 800)
+    expect not tab.overflows_horizontally(css("html"))
+    expect not tab.overflows_horizontally(css("#inspector"))
+    expect not tab.overflows_horizontally(css("li:first-child .line"))
+  }
+
+  // On the laptop, the ledger's last column isn't cut off.
+  (ledger, cost) =
+    (tab.bounding_box(css(".ledger")), tab.bounding_box(css(".ledger th:last-child")))
+  expect cost.x + cost.width <= ledger.x + ledger.width
+}
+
+test "on a phone, picking an applicant brings the inspector into view" {
+  set_time_limit(120s)
+  tab = open_tab("/")
+  tab.click("Pause")
+  tab.resize(390, 800)
+  tab.click(css("li:first-child .line"))
+  expect 0.0 <= tab.bounding_box(css(".person")).y < 200.0
+}

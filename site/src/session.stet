@@ -65,6 +65,9 @@ fn show(case: Case) {
 pub fn inspect(id: Int) {
   if @simulation.find(id) is some(case) { show(case) }
   @is_following = false
+
+  // On a wide screen the inspector is beside the rest, and on a narrower one it's further down.
+  if Window.matches_media("(max-width: 76rem)") { Window.scroll_to("inspector") }
 }
 
 pub fn set_following(is_on: Bool) {

@@ -6,9 +6,9 @@ ol > li:last-child { border-bottom: 1px solid var(--border); }
 
 .line {
   display: grid;
-  grid-template-columns: 11.5rem auto minmax(7.5rem, 1fr) 8.25rem;
+  grid-template-columns: 10.25rem auto minmax(7.25rem, 1fr) 8.2rem;
   align-items: center;
-  gap: 0.5rem 1rem;
+  gap: 0.5rem clamp(0.5rem, 2cqi, 1.25rem);
   width: 100%;
   min-height: 3.25rem;
   padding: 0.3rem 0.5rem;
@@ -27,9 +27,10 @@ small { color: var(--muted-foreground); }
 .lookups { display: flex; gap: 0.25rem; }
 .verdict { justify-items: end; }
 .swatch.possible { background: var(--price); }
-.legend .tiny { --size: 1.25rem; }
+.legend .tiny { --size: 1.15rem; }
+.board > .legend { column-gap: clamp(0.45rem, 1.3cqi, 1rem); }
 
-@container (max-width: 37rem) {
+@container (max-width: 34rem) {
   .line { grid-template-columns: auto 1fr auto; padding-block: 0.6rem; }
   .who { grid-area: 1 / 1 / 2 / 3; }
   .verdict { grid-area: 1 / 3; }

@@ -1,6 +1,7 @@
 .follow { font-size: 0.82rem; font-weight: 400; color: var(--muted-foreground); }
+.summary { display: grid; grid-template-columns: minmax(0, 1fr); align-content: start; gap: 0.75rem; }
 h3 { margin: 0; font-size: 1.2rem; }
-.person p { margin: 0; font-size: 0.85rem; color: var(--muted-foreground); }
+.person p { min-height: 2lh; margin: 0; font-size: 0.85rem; color: var(--muted-foreground); }
 
 .facts { display: grid; grid-template-columns: 1.35fr 0.85fr 1.25fr; gap: 0.5rem; min-height: 3.6rem; margin: 0; }
 .facts dt, .facts .note { font-size: 0.78rem; font-weight: 400; }
@@ -17,3 +18,9 @@ h3 { margin: 0; font-size: 1.2rem; }
 .grades del { background: var(--muted); color: var(--muted-foreground); }
 .grades b { background: color-mix(in oklab, var(--price) 20%, var(--card)); font-weight: 600; }
 .grades .certain { background: var(--price); color: var(--card); }
+
+/* At these widths the inspector has a row to itself. */
+@media (46rem < width <= 76rem) {
+  aside.panel { grid-template-columns: 1fr 1fr; column-gap: 2rem; }
+  aside > header, aside > .empty { grid-column: 1 / -1; }
+}

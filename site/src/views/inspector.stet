@@ -9,7 +9,7 @@ import ../words/figures { money, range_text }
 import ../words/story { headline, home_text, lookup_news }
 
 pub view Inspector() {
-  <aside id="inspector" class="panel" aria-label="One applicant" tabindex="-1">
+  <aside id="inspector" class="panel" aria-label="One applicant">
     <header>
       <h2>"Up close"</h2>
       <label class="follow">
@@ -34,33 +34,35 @@ view CaseDetails(case: Case) {
   live news = headline(case)
 
   form = case.applicant.form
-
-  <div class="person">
-    <h3>{case.applicant.name}</h3>
-    <p>"{home_text(form)}, {money(form.value * 1_000)} to rebuild, {form.history.label}"</p>
+  <div class="summary">
+  
+    <div class="person">
+      <h3>{case.applicant.name}</h3>
+      <p>"{home_text(form)}, {money(form.value * 1_000)} to rebuild, {form.history.label}"</p>
+    </div>
+    <dl class="facts">
+      <div>
+        <dt>"Still possible"</dt>
+        <dd>{range_text(case.known.price_range())}</dd>
+        if case.known.may_be_ineligible() and case.known.price_range() is not none {
+          <dd class="note tone-left">"or ineligible"</dd>
+        }
+      </div>
+      <div>
+        <dt>"Full price"</dt>
+        <dd>{case.full_price().map(money) else "Ineligible"}</dd>
+      </div>
+      <div>
+        <dt>"Console"</dt>
+        <dd class="tone-{@news.status.name}">{@news.title}</dd>
+        <dd class="note">{@news.detail}</dd>
+      </div>
+    </dl>
+    <Funnel case={case}/>
+    <ul class="answers">
+      for lookup in Lookup.all { <Answers case={case} lookup={lookup}/> }
+    </ul>
   </div>
-  <dl class="facts">
-    <div>
-      <dt>"Still possible"</dt>
-      <dd>{range_text(case.known.price_range())}</dd>
-      if case.known.may_be_ineligible() and case.known.price_range() is not none {
-        <dd class="note tone-left">"or ineligible"</dd>
-      }
-    </div>
-    <div>
-      <dt>"Full price"</dt>
-      <dd>{case.full_price().map(money) else "Ineligible"}</dd>
-    </div>
-    <div>
-      <dt>"Console"</dt>
-      <dd class="tone-{@news.status.name}">{@news.title}</dd>
-      <dd class="note">{@news.detail}</dd>
-    </div>
-  </dl>
-  <Funnel case={case}/>
-  <ul class="answers">
-    for lookup in Lookup.all { <Answers case={case} lookup={lookup}/> }
-  </ul>
   <Decisions case={case}/>
 }
 

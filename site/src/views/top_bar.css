@@ -17,3 +17,14 @@ hgroup p { margin: 0; color: var(--muted-foreground); }
 .time { display: flex; flex-wrap: wrap; align-items: center; gap: 0.5rem; }
 .time .primary { min-width: 6.25rem; }
 .clock { margin-inline-end: 0.25rem; font-size: 1.15rem; font-weight: 600; }
+
+/* Pause has to stay in reach of the ledger, which is a screen further down. */
+@media (width > 76rem) {
+  header { position: sticky; top: 0; z-index: 5; margin: -0.75rem -0.5rem; padding: 0.75rem 0.5rem; background: var(--page); }
+}
+
+@media (max-width: 46rem) {
+  hgroup { flex-basis: 12rem; }
+  h1 { font-size: 1.1rem; }
+  .mark { align-self: start; }
+}
