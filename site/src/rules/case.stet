@@ -57,6 +57,10 @@ pub fn Case.new(applicant: Applicant, services: Services, policy: Policy) -> Cas
 
 pub fn Case.is_open(self) -> Bool { @stage == :open }
 
+pub fn Case.latest_decision(self) -> read Decision {
+  @decisions.last() else panic("a case opens with a decision")
+}
+
 // What full information would have given. The page reveals it, but no decision may use it.
 pub fn Case.full_price(self) -> Dollars? {
   claim if result is some(price) { @known.price_range() is some(range) and range.has(price) }
@@ -106,12 +110,12 @@ fn Case.hear_replies(edit self, services: Services) -> Bool {
   has_news
 }
 
-pub fn Case.situation(self, services: Services, policy: Policy) -> Situation {
+fn Case.situation(self, services: Services, policy: Policy) -> Situation {
   progress = per_lookup(lookup => @pending_call(lookup)?.request.progress)
   Situation { known: @known, waited: @waited, progress, services, policy }
 }
 
-fn Case.pending_call(self, lookup: Lookup) -> read Call? {
+pub fn Case.pending_call(self, lookup: Lookup) -> read Call? {
   @calls.first_where(call => call.lookup == lookup and call.reply == :pending)
 }
 

@@ -17,7 +17,7 @@ pub data Situation {
   policy: Policy,
 }
 
-// Asking buys lookups, and waiting is for some that were bought earlier.
+// Asking buys lookups, and waiting is for those that were bought earlier and still matter.
 pub type Move = ask(List<Lookup>) | wait(List<Lookup>) | quote(Dollars) | refer
 
 pub data Choice { move: Move, expected_cost: F64 }
@@ -72,7 +72,8 @@ fn Situation.moves(self, useful: [Lookup]) -> List<Move> {
   var moves = List<Move>()
   if offer(@known, @policy.tolerance) is some(price) { moves.push(:quote(price)) }
   moves.push(:refer)
-  for batch in batches_of(useful.filter(lookup => @is_asked(lookup))) { moves.push(:wait(batch)) }
+  awaited = useful.filter(lookup => @is_asked(lookup))
+  if not awaited.is_empty() { moves.push(:wait(awaited)) }
   for batch in batches_of(useful.filter(lookup => not @is_asked(lookup))) {
     moves.push(:ask(batch))
   }
@@ -86,7 +87,11 @@ fn cost_of(move: Move, forecast: Forecast) -> F64 {
   match move {
     :quote(price) => expected_error(forecast.known, price)
     :refer => F64(forecast.policy.referral_cost)
-    :ask(lookups) | :wait(lookups) => forecast.cost_of_waiting(lookups)
+    :ask(lookups) => forecast.cost_of_waiting(lookups)
+
+    // Waiting commits to nothing, since the console decides again at the first answer.
+    :wait(lookups) => batches_of(lookups).map(batch => forecast.cost_of_waiting(batch)).min()
+      else panic("there's something to wait for")
   }
 }
 

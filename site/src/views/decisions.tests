@@ -13,7 +13,7 @@ test "each decision has its cause, and the move that won" {
     "12.2 s Past claims answered",
   ]
   expect tab.texts(css(".chosen .move"))
-    == ["Ask for all three", "Wait for flood", "Wait for claims", "Quote $1,391"]
+    == ["Ask for all three", "Wait for flood and claims", "Wait for claims", "Quote $1,391"]
 
   // Quoting is $19 too high 8 times in 13, and $31 too low the other 5.
   last = ".decisions li:last-child"

@@ -1,7 +1,7 @@
 // The rules that always hold, and a longer account of the model behind the page.
-import extra/data_table { column }
 import fields
 import icons { Icon }
+import extra/data_table { column }
 import widgets/dialog
 import ../rules/applicants { least_patience, most_patience }
 import ../rules/lookups { Grade, Lookup, answer_name, worst_grade }
@@ -28,7 +28,9 @@ pub view Guide(children: view(), on.close) {
   <dialog.Dialog class="guide" aria-label="How it works" on.close={on.close()}>
     <header>
       <h2>"How it works"</h2>
-      <button class="icon ghost" aria-label="Close" on.click={on.close()}><Icon name={icons.x}/></button>
+      <button class="icon ghost" aria-label="Close" on.click={on.close()}>
+        <Icon name={icons.x}/>
+      </button>
     </header>
     <Pricing/>
     <Deciding/>
@@ -80,7 +82,14 @@ fn effect(lookup: Lookup, grade: Grade) -> Text {
 }
 
 fn rate_for(lookup: Lookup) -> Rate {
-  Rate { title: lookup.title, fee: money(lookup.fee), best: effect(lookup, 0), second: effect(lookup, 1), third: effect(lookup, 2), worst: effect(lookup, 3) }
+  Rate {
+    title: lookup.title,
+    fee: money(lookup.fee),
+    best: effect(lookup, 0),
+    second: effect(lookup, 1),
+    third: effect(lookup, 2),
+    worst: effect(lookup, 3),
+  }
 }
 
 const rate_columns: List<(Text, Text)> = [

@@ -34,8 +34,8 @@ view CaseDetails(case: Case) {
   live news = headline(case)
 
   form = case.applicant.form
+
   <div class="summary">
-  
     <div class="person">
       <h3>{case.applicant.name}</h3>
       <p>"{home_text(form)}, {money(form.value * 1_000)} to rebuild, {form.history.label}"</p>

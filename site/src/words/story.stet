@@ -33,17 +33,19 @@ pub fn headline(case: Case) -> Headline {
 }
 
 fn open_headline(case: Case) -> Headline {
-  if case.decisions.last() is some(latest)
-      and latest.choices[0].move is :ask(lookups)
-      and case.waited < latest.at + asking_shown_for {
+  latest = case.latest_decision()
+  if latest.choices[0].move is :ask(lookups) and case.waited < latest.at + asking_shown_for {
     return Headline { status: :asking, title: "Asking", detail: "for {lookup_list(lookups)}" }
   }
 
-  pending = case.calls.filter(call => call.reply == :pending).map(call => call.lookup)
+  // Another answer may have made a call pointless since it was bought.
+  awaited = Lookup.all.filter(
+    lookup => case.pending_call(lookup) is not none and latest.position.relevance(lookup) == :useful
+  )
   Headline {
     status: :waiting,
     title: "Waiting {seconds(case.waited)}",
-    detail: "for {lookup_list(pending)}",
+    detail: "for {lookup_list(awaited)}",
   }
 }
 
@@ -87,8 +89,7 @@ pub fn lookup_news(case: Case, lookup: Lookup) -> LookupNews {
 }
 
 fn unbought_news(case: Case, lookup: Lookup) -> LookupNews {
-  latest = case.decisions.last() else panic("a case opens with a decision")
-  (state, text): (LookupState, Str) = match latest.position.relevance(lookup) {
+  (state, text): (LookupState, Str) = match case.latest_decision().position.relevance(lookup) {
     :known => (:given, "Known from the form")
     :same_price => (:skipped, "Not bought: no answer would change the price")
     :same_outcome => (:skipped, "Not bought: no use without another answer")

@@ -1,6 +1,6 @@
 import ../rules/applicants { Applicant }
 import ../rules/helpers { by_the_river, finished, flood_service }
-import ../rules/lookups { Grade, Risk }
+import ../rules/lookups { Grade, Risk, per_lookup }
 import ../rules/policy { Policy }
 import ../rules/services { Service, healthy }
 
@@ -57,4 +57,20 @@ test "a lookup that isn't bought says why" {
     finished(living(Form { ..suburban, setting: :valley, era: :modern }), services: flood_down)
   expect lookup_news(stuck, :flood).text == "Not bought: the service can't answer in time"
   expect lookup_news(stuck, :building).text == "Not bought: no use without another answer"
+}
+
+test "the console only says that it's waiting for calls that still matter" {
+  // This home pays the minimum premium, so two claims only matter if the flood risk is high.
+  form = Form { value: 100, setting: :riverside, era: :victorian, history: :switching }
+  slow = per_lookup(_ => Service { delay: 9_000 })
+  policy = Policy { referral_cost: 150, lost_customer_cost: 300 }
+  var case = Case(living(form, flood: 1), slow, policy)
+  expect told(case) == "Asking, for all three"
+
+  for _ in 0..10 {
+    case.advance(slow.replacing(:flood, Service { delay: 500 }), policy)
+  }
+
+  expect case.pending_call(:claims) is not none
+  expect told(case) == "Waiting 1.0 s, for building"
 }
