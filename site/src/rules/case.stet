@@ -49,7 +49,28 @@ spec fn is_true_of(known: Knowledge, applicant: Applicant) -> Bool {
   known.value == applicant.form.value and known.allows(applicant.truth)
 }
 
+// A purchase is judged on how things really stand, and not on stale knowledge or settings.
+spec fn is_judged_on(call: Call, known: Knowledge, services: Services, policy: Policy) -> Bool {
+  position = call.bought_in
+  position.known == known and position.tolerance == policy.tolerance and every lookup: Lookup {
+    if services.get(lookup).is_down { not position.can_answer.get(lookup) }
+  }
+}
+
+// Nobody is quoted further from their own full price than the tolerance allows.
+spec fn Case.is_fairly_priced(self, policy: Policy) -> Bool {
+  if @stage is :quoted(price) {
+    full_price(@applicant.form.value, @applicant.truth) is some(full)
+      and (price - full).abs() * 100 <= full * policy.tolerance
+  } else {
+    true
+  }
+}
+
 pub fn Case.new(applicant: Applicant, services: Services, policy: Policy) -> Case {
+  claim every call in result.calls { is_judged_on(call, result.known, services, policy) }
+  claim result.is_fairly_priced(policy)
+
   var case = Case { applicant, known: applicant.form.knowledge() }
   case.decide(services, policy, has_news: true)
   case
@@ -79,6 +100,11 @@ pub fn Case.full_price(self) -> Dollars? {
 // Moves the case on by one tick.
 pub fn Case.advance(edit self, services: Services, policy: Policy) {
   claim if not old @is_open() { identical(self, old self) }
+  claim every i in (old @calls.size)..@calls.size {
+    is_judged_on(@calls[i], @known, services, policy)
+  }
+
+  claim if old @is_open() { @is_fairly_priced(policy) }
 
   if not @is_open() { return }
   @waited += tick
@@ -136,8 +162,7 @@ fn Case.decide(edit self, services: Services, policy: Policy, has_news: Bool = f
 }
 
 fn Case.buy(edit self, lookup: Lookup, position: Position) {
-  // The purchase is judged on all that's known now, and not on an earlier state.
-  proved require position.known == @known and can_affect_outcome(position, lookup)
+  proved require can_affect_outcome(position, lookup)
 
   attempt = @calls.count(call => call.lookup == lookup)
   request = Request(luck_of(@applicant.id, lookup, attempt))
