@@ -19,7 +19,7 @@ pub fn step(tab: BrowserTab, seconds: Int) {
 pub fn time_shown(tab: BrowserTab) -> Text { tab.texts(css("[role=timer]"))[0] }
 
 // The page at 0:20. Every service was slow from the start, and building details went down at 0:14.
-// Three cases are open, and these seven have finished, in this order.
+// Three cases are open, and these seven have finished.
 //   1 Amir Haddad      fees $26  quoted $1,200
 //   4 Chen Ito         fees $26  left
 //   2 Bea Okafor       fees $18  quoted $549
@@ -41,4 +41,11 @@ pub fn pick(tab: BrowserTab, name: Str) { tab.click(css(".who strong", text: nam
 // Reads a numeric attribute of a drawing, to the nearest whole unit.
 pub fn measure(tab: BrowserTab, selector: Str, name: Str) -> F64? {
   (try tab.attribute(css(selector), name)).to_float()?.round()
+}
+
+// Reads a percentage from an element's style, to the nearest whole one.
+pub fn percent(tab: BrowserTab, selector: Str, property: Str) -> F64? {
+  style = try tab.attribute(css(selector), "style")
+  rest = try style.cut_text("{property}:").1
+  rest.cut('%').0.trim().to_float()?.round()
 }

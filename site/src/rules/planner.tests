@@ -57,3 +57,11 @@ test "no move is listed twice" {
   here = Situation { ..situation(knowing(500, flood: (0, 2), claims: (0, 2))), progress }
   expect here.choices().map(it => it.move).count(move => move == :ask([Lookup.claims])) == 1
 }
+
+test "a call that's under way is already paid for, and only its retries aren't" {
+  progress = PerLookup<F64?> { flood: 0.25, building: none, claims: none }
+  flaky =
+    situation(knowing(500, flood: (0, 1)), flood: Service { delay: 4_000, failure_percent: 50 })
+  estimate = Situation { ..flaky, progress }.estimate(:flood)
+  expect (estimate.fees, estimate.wait) == (8.0, 7_000.0)
+}

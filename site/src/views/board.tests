@@ -1,5 +1,5 @@
-import test_tabs { css }
-import ../helpers { open_at_start, step }
+import test_tabs { css, open_tab }
+import ../helpers { open_after_trouble, open_at_start, percent, pick, step }
 
 with test_tabs
 
@@ -41,4 +41,24 @@ test "only an applicant who may be ineligible is marked so" {
   step(tab, 7)
   expect tab.count(css(".line .hatched")) == 1
   expect tab.count(css("li:nth-child(4) .line .hatched")) == 1
+}
+
+test "a newcomer takes the line that finished longest ago, and a range can narrow from both ends" {
+  set_time_limit(120s)
+  tab = open_after_trouble()
+  expect tab.texts(css(".who strong"))[..4]
+    == ["Hugo Dunne", "Bea Okafor", "Carlos Baptiste", "Imani Kowalski"]
+
+  // Carlos is left with $1,372 to $1,422, on a track from $1,248 to $1,522.
+  expect percent(tab, "li:nth-child(3) .track .possible", "left") == 45.0
+  expect percent(tab, "li:nth-child(3) .track .possible", "right") == 36.0
+}
+
+test "an ineligible applicant's diamond is in the hatching, and nobody else's is" {
+  tab = open_tab("/")
+  tab.click("Pause")
+  pick(tab, "Imani Moreau")  // Her building is unsafe.
+  expect tab.texts(css(".line[aria-pressed=true] .prices")) == ["No price"]
+  expect tab.count(css(".line[aria-pressed=true] .hatched .truth")) == 1
+  expect tab.count(css(".cap .truth")) == 1 and tab.count(css(".track .truth")) == 7
 }

@@ -1,5 +1,8 @@
 import test_tabs { css }
-import ../helpers { open_after_trouble, open_at_start, step }
+import ../helpers { open_after_trouble, open_at_start, percent, step }
+import ../rules/books { Tally }
+import ../rules/lookups { per_lookup }
+import ../rules/services { Health }
 
 with test_tabs
 
@@ -38,9 +41,14 @@ test "the layers are stacked in order, and the yardstick is drawn to the same sc
 }
 
 test "each service's strip shows its own troubles" {
+  set_time_limit(120s)
   tab = open_after_trouble()
   expect tab.texts(css("[aria-label='Flood risk over time'] .spell")) == ["Slow"]
   expect tab.texts(css("[aria-label='Building details over time'] .spell")) == ["Slow", "Down"]
+
+  // The outage runs from 0:14 to 0:20, out of five minutes.
+  expect percent(tab, ".spell.is-down", "left") == 5.0
+  expect percent(tab, ".spell.is-down", "right") == 93.0
 }
 
 test "pointing at the chart reads an earlier moment, until the pointer leaves" {
@@ -52,4 +60,10 @@ test "pointing at the chart reads an earlier moment, until the pointer leaves" {
   expect tab.texts(css(".readout b")) == ["$23.33", "$0.00", "$0.00", "$60.00", "$86.00"]
   tab.hover("Resume")
   expect tab.texts(css(".caption")) == ["Per applicant, over the latest 20 cases at 0:20"]
+}
+
+test "after five minutes, the chart scrolls" {
+  health = per_lookup(_ => Health.healthy)
+  trend = Trend { samples: [Sample { at: 400_000, recent: Tally {}, yardstick: Tally {}, health }] }
+  expect [100_000, 250_000, 400_000].map(time => x_of(trend, time)) == [0.0, 50.0, 100.0]
 }

@@ -1,5 +1,5 @@
 import test_tabs { css }
-import ../helpers { open_after_trouble, open_at_start, pick, step }
+import ../helpers { open_after_trouble, open_at_start, percent, pick, step }
 
 with test_tabs
 
@@ -31,4 +31,15 @@ test "a lost customer ends the list" {
   step(tab, 11)
   pick(tab, "Chen Ito")
   expect tab.texts(css(".prompt")) == ["0.0 s The form arrives", "4.5 s The customer left"]
+}
+
+test "an option's bar is as long as its cost" {
+  set_time_limit(120s)
+  tab = open_at_start()
+  step(tab, 1)
+
+  // Nobody leaves in three seconds, so asking costs Amir's $26 of fees, against $80 to refer him.
+  expect tab.texts(css(".option .cost")) == ["$26.00", "$80.00"]
+  expect percent(tab, ".option.chosen", "--share") == 33.0
+  expect percent(tab, ".option:not(.chosen)", "--share") == 100.0
 }

@@ -1,5 +1,5 @@
 import test_tabs { css }
-import ../helpers { measure, open_after_trouble, pick }
+import ../helpers { measure, open_after_trouble, open_at_start, pick, step }
 
 with test_tabs
 
@@ -10,6 +10,8 @@ test "the bands, the calls and the quote are drawn to scale" {
   pick(tab, "Carlos Baptiste")
   expect tab.texts(css(".funnel .price")) == ["$1,522", "$1,248"]
   expect tab.count(css(".band")) == 4 and tab.count(css(".doubt")) == 0
+
+  expect measure(tab, "rect.band:first-of-type", "height") == 86.0
 
   last_band = ".band + .band + .band + .band"  // $1,372 to $1,422
   expect measure(tab, last_band, "x") == 299.0
@@ -25,4 +27,14 @@ test "a chance of being ineligible is drawn for as long as it lasts" {
   pick(tab, "Grace Quinn")
   expect measure(tab, ".doubt", "width") == 284.0
   expect tab.count(css(".quote")) == 0 and tab.count(css(".call")) == 0
+}
+
+// Amir's claims lookup fails at 1.5 s and 3.6 s, and is answered at 5.2 s. The axis shows 6.24 s.
+test "each retry starts where the call before it failed" {
+  tab = open_at_start()
+  tab.type("Past claims failures", "60")
+  step(tab, 6)
+  pick(tab, "Amir Haddad")
+  expect measure(tab, ".call.is-failed + .call.is-failed", "x") == 130.0
+  expect measure(tab, ".call.is-failed + .call.is-answered", "x") == 226.0
 }

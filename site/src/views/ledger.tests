@@ -45,3 +45,10 @@ test "starting over from a later page leaves the ledger usable" {
   wait(3s)
   expect tab.texts(names) == ["Amir Haddad"]
 }
+
+test "the outcome filter keeps only the cases that ended that way" {
+  tab = open_after_trouble()
+  tab.click("Filter by Outcome")
+  tab.click("Referred")
+  expect tab.texts(names) == ["Grace Quinn", "Femi Jensen"]
+}
