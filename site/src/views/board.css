@@ -28,7 +28,6 @@ small { color: var(--muted-foreground); }
 .verdict { justify-items: end; }
 .swatch.possible { background: var(--price); }
 .legend .tiny { --size: 1.15rem; }
-.board > .legend { column-gap: clamp(0.45rem, 1.3cqi, 1rem); }
 
 @container (max-width: 34rem) {
   .line { grid-template-columns: auto 1fr auto; padding-block: 0.6rem; }

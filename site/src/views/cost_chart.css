@@ -18,6 +18,7 @@ polyline { stroke: var(--foreground); stroke-width: 1.5; stroke-dasharray: 4 3; 
 .spell {
   position: absolute;
   inset-block: 0;
+  container-type: inline-size;
   overflow: hidden;
   border-radius: 2px;
   font-size: 0.66rem;
@@ -28,6 +29,11 @@ polyline { stroke: var(--foreground); stroke-width: 1.5; stroke-dasharray: 4 3; 
 .is-healthy { background: var(--muted); color: var(--muted-foreground); font-weight: 400; }
 .is-slow, .is-flaky { background: color-mix(in oklab, var(--referred) 40%, var(--card)); }
 .is-down { background: color-mix(in oklab, var(--left) 40%, var(--card)); }
+
+/* A spell that's too short for its word shows only its color. */
+@container (max-width: 2.6rem) {
+  .spell span { opacity: 0; }
+}
 
 .readout { justify-content: space-between; }
 .readout li { display: grid; grid-template-columns: auto auto; gap: 0 0.35rem; }

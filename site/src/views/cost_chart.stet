@@ -103,7 +103,7 @@ view HealthStrip(trend: Trend, lookup: Lookup) {
         style.left="{x_of(trend, spell.from)}%"
         style.right="{100.0 - x_of(trend, spell.to)}%"
       >
-        {spell.health.label}
+        <span>{spell.health.label}</span>
       </span>
     }
   </div>
