@@ -90,14 +90,15 @@ fn figure(field: Str, label: Str) -> data_table.Column {
 
 view Cell(row: Row, field: Str) {
   match field {
-    "id" => "{row.id}"
+    // On a phone this is the card's title, which the table doesn't label.
+    "id" => <span><span class="narrow-only">"No. "</span>"{row.id}"</span>
     "name" => <button class="link" on.click={session.inspect(row.id)}>{row.name}</button>
     "status" => <span class="tone-{row.status.name}">{row.ending}</span>
-    "range" => "{row.range}"
-    "full_price" => "{row.full_price.map(money) else "Ineligible"}"
-    "waited" => "{seconds(row.waited)}"
-    "fees" => "{money(row.fees)}"
-    "mispricing" => "{money(row.mispricing)}"
+    "range" => <span>{row.range}</span>
+    "full_price" => <span>{row.full_price.map(money) else "Ineligible"}</span>
+    "waited" => <span>{seconds(row.waited)}</span>
+    "fees" => <span>{money(row.fees)}</span>
+    "mispricing" => <span>{money(row.mispricing)}</span>
     else => <strong>{money(row.cost)}</strong>
   }
 }

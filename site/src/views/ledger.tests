@@ -52,3 +52,30 @@ test "the outcome filter keeps only the cases that ended that way" {
   tab.click("Referred")
   expect tab.texts(names) == ["Grace Quinn", "Femi Jensen"]
 }
+
+test "on a phone or a small tablet, each figure in an entry has its label beside it" {
+  set_time_limit(120s)
+  tab = open_after_trouble()
+  for width in [390, 768] {
+    tab.resize(width, 800)
+    entry = ".ledger tbody tr:nth-child(5)"
+    expect tab.texts(css("{entry} > :first-child")) == ["No. 3"]
+
+    var lines = List<Text>()
+    for column in 2..=9 {
+      cell = "{entry} > :nth-child({column})"
+      label = tab.attribute(css(cell), "data-label") else ""
+      lines.push("{label}: {tab.texts(css(cell))[0]}")
+
+      // A test can't see the label itself, which is drawn in the room before the figure.
+      (whole, figure) = (tab.bounding_box(css(cell)), tab.bounding_box(css("{cell} > *")))
+      expect figure.x - whole.x >= 80.0
+      expect figure.x + figure.width <= whole.x + whole.width
+    }
+
+    expect lines == [
+      "Applicant: Carlos Baptiste", "Outcome: Quoted $1,391", "Final range: $1,372 – $1,422",
+      "Full price: $1,372", "Waited: 12.2 s", "Lookups: $26", "Mispricing: $19", "Total cost: $45",
+    ]
+  }
+}
