@@ -36,11 +36,26 @@ pub fn Form.knowledge(self) -> Knowledge {
 // Each customer leaves after a wait that's drawn evenly from between these two.
 pub const least_patience: Millis = 3_000
 pub const most_patience: Millis = 45_000
+pub type Patience = Int where least_patience <= it <= most_patience
 
-// The console's decisions never see `truth` or `patience`. Its rules rest on forms being honest, so
-// an applicant whose form rules out their own answers can't be built.
-pub data Applicant { id: Int, name: Text, form: Form, truth: Risk, patience: Millis }
-  where form.knowledge().allows(truth)
+// The console's decisions never see `truth` or `patience`.
+pub type Applicant {
+  pub readonly id: Int,
+  pub readonly name: Text,
+  pub readonly form: Form,
+  pub readonly truth: Risk,
+  pub readonly patience: Patience,
+}
+  // The console's rules rest on forms being honest: none rules out its applicant's true answers.
+  claim @form.knowledge().allows(@truth)
+
+pub fn Applicant.new(id: Int, form: Form, truth: Risk, patience: Patience) -> Applicant {
+  // The program's own calls are proved. The plain `require` is for the applicants that tests make.
+  proved require form.knowledge().allows(truth)
+  require form.knowledge().allows(truth)
+
+  Applicant { id, name: name_for(id), form, truth, patience }
+}
 
 const given_names: List<Text> = [
   "Ada", "Amir", "Bea", "Carlos", "Chen", "Dara", "Elena", "Femi", "Grace", "Hugo", "Imani",
@@ -55,6 +70,8 @@ const family_names: List<Text> = [
 
 // The same id always gives the same applicant, so that a run can be repeated with other settings.
 pub fn applicant(id: Int) -> Applicant {
+  claim result.id == id
+
   var rng = random.new(id)
   form = draw_form(edit rng)
   spans = form.knowledge().spans
@@ -65,7 +82,7 @@ pub fn applicant(id: Int) -> Applicant {
   }
 
   patience = rng.between(least_patience, most_patience)
-  Applicant { id, name: name_for(id), form, truth, patience }
+  Applicant(id, form, truth, patience)
 }
 
 // The lists' sizes share no factor, so no name comes round again for hundreds of applicants.

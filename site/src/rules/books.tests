@@ -6,7 +6,7 @@ import ./services { Service }
 // With the flood service down, this home is quoted $1,237. Its full price is $1,200 or $1,296.
 fn guessed(flood: Grade) -> Tally {
   form = Form { value: 500, setting: :suburb, era: :new, history: :renewing }
-  applicant = Applicant { ..by_the_river(1), form, truth: Risk { flood, building: 0, claims: 0 } }
+  applicant = Applicant(1, form, Risk { flood, building: 0, claims: 0 }, 45_000)
   down = flood_service(Service { delay: 500, is_down: true })
   tally_of(finished(applicant, services: down), Policy {})
 }

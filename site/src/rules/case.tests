@@ -39,7 +39,7 @@ test "the console stops waiting for a service that slows to a crawl" {
 
 test "a failed call is bought again" {
   flaky = flood_service(Service { delay: 500, failure_percent: 70 })
-  cases = List.filled_by(20, id => finished(Applicant { ..by_the_river(1), id }, services: flaky))
+  cases = List.filled_by(20, id => finished(by_the_river(1, id: id), services: flaky))
   expect cases.any(case => case.calls.size > 2)
   for case in cases {
     expect case.stage == :quoted(1296)

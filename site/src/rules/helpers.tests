@@ -1,4 +1,4 @@
-import ./applicants { Applicant, Form }
+import ./applicants { Applicant, Form, Patience }
 import ./case { Case }
 import ./knowledge { Knowledge, Span }
 import ./lookups { Grade, PerLookup, Risk }
@@ -20,9 +20,9 @@ pub fn knowing(
 fn span(ends: (Grade, Grade)) -> Span { Span { best: ends.0, worst: ends.1 } }
 
 // An applicant with a new $500,000 home by the river, so that only the flood risk is in doubt.
-pub fn by_the_river(flood: Grade, patience: Millis = 45_000) -> Applicant {
+pub fn by_the_river(flood: Grade, patience: Patience = 45_000, id: Int = 1) -> Applicant {
   form = Form { value: 500, setting: :riverside, era: :new, history: :renewing }
-  Applicant { id: 1, name: "Ada", form, truth: Risk { flood, building: 0, claims: 0 }, patience }
+  Applicant(id, form, Risk { flood, building: 0, claims: 0 }, patience)
 }
 
 pub fn flood_service(service: Service) -> Services { healthy.replacing(:flood, service) }

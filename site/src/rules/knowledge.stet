@@ -39,6 +39,7 @@ const every_risk = all_risks()
 // about the rate card.
 pub fn Knowledge.possible_risks(self) -> List<Risk> {
   claim every risk: Risk { result.has(risk) == @allows(risk) }
+  claim result.size <= 64
 
   every_risk.filter(risk => @allows(risk))
 }

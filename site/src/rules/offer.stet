@@ -19,6 +19,9 @@ pub fn likelihood(risk: Risk) -> Int {
 
 // The price that may be quoted on this knowledge, or none if no quote is allowed.
 pub fn offer(known: Knowledge, tolerance: Tolerance) -> Dollars? {
+  claim never panics
+  claim terminates
+
   // No missing answer could make the applicant ineligible.
   claim if result is not none {
     every risk: Risk {
@@ -54,8 +57,8 @@ fn average_surcharge(known: Knowledge, range: PriceRange) -> Dollars {
   claim 0 <= result <= range.high - range.low
 
   var total = 0, weight = 0
-  for risk in known.possible_risks() {
-    invariant weight >= 0 and 0 <= total <= (range.high - range.low) * weight
+  for seen, risk in known.possible_risks() {
+    invariant 0 <= weight <= 512 * seen and 0 <= total <= (range.high - range.low) * weight
 
     price = full_price(known.value, risk) else continue
     total += (price - range.low) * likelihood(risk)

@@ -14,6 +14,9 @@ pub type Relevance = known | same_price | out_of_reach | same_outcome | useful
 // How the case would end if `risk` were the truth, and every service that can answer did. That's a
 // quote at some price, or none for a referral.
 pub fn Position.outcome_for(self, risk: Risk) -> Dollars? {
+  claim never panics
+  claim terminates
+
   var known = @known
   if @can_answer.flood { known = known.learning(:flood, risk.flood) }
   if @can_answer.building { known = known.learning(:building, risk.building) }

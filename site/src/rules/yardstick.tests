@@ -16,7 +16,7 @@ test "it loses a customer to a slow service, and refers for free when one is dow
 test "it meets the same failures as the console" {
   id = each(0..20)
   flaky = flood_service(Service { delay: 500, failure_percent: 60 })
-  applicant = Applicant { ..by_the_river(1), id }
+  applicant = by_the_river(1, id: id)
   flood_calls = finished(applicant, services: flaky).calls.size
   expect yardstick(applicant, flaky, Policy {}).fees == flood_calls * 8 + 12 + 6
 }

@@ -9,7 +9,7 @@ const flood_down = flood_service(Service { delay: 500, is_down: true })
 fn told(case: Case) -> Text { "{headline(case).title}, {headline(case).detail}" }
 
 fn living(form: Form, flood: Grade = 0) -> Applicant {
-  Applicant { ..by_the_river(1), form, truth: Risk { flood, building: 0, claims: 0 } }
+  Applicant(1, form, Risk { flood, building: 0, claims: 0 }, 45_000)
 }
 
 const suburban = Form { value: 500, setting: :suburb, era: :new, history: :renewing }
