@@ -2,7 +2,7 @@
 // hold, since it only ranks the moves that they allow.
 import ./applicants { least_patience, most_patience }
 import ./knowledge { Knowledge }
-import ./lookups { Dollars, Lookup, PerLookup, frequency, grades, per_lookup }
+import ./lookups { Dollars, Lookup, PerLookup, frequency, grades, has_no_repeats, per_lookup }
 import ./offer { likelihood, offer }
 import ./policy { Policy }
 import ./rating { full_price }
@@ -44,6 +44,14 @@ pub fn expected_error(known: Knowledge, price: Dollars) -> F64 {
 pub fn batches_of(lookups: [Lookup]) -> List<List<Lookup>> {
   claim every batch in result {
     every lookup in batch { lookups.has(lookup) }
+  }
+
+  claim if has_no_repeats(lookups) {
+    every batch in result { has_no_repeats(batch) }
+  }
+
+  claim every lookup in lookups {
+    any batch in result { batch.has(lookup) }
   }
 
   var batches = List<List<Lookup>>()

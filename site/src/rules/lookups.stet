@@ -8,6 +8,12 @@ pub table Lookup | title: Str         | word: Str  | fee: Dollars {
   claims         | "Past claims"      | "claims"   | 6
 }
 
+pub spec fn has_no_repeats(lookups: [Lookup]) -> Bool {
+  every later in 0..lookups.size {
+    every earlier in 0..later { lookups[earlier] != lookups[later] }
+  }
+}
+
 // Every lookup answers on the same scale, from 0 for the best news to 3 for the worst.
 pub type Grade = Int where 0 <= it <= 3
 

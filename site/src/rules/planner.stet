@@ -2,11 +2,11 @@
 import ./applicants { most_patience }
 import ./forecast { Estimate, Forecast, batches_of, expected_error }
 import ./knowledge { Knowledge }
-import ./lookups { Dollars, Lookup, PerLookup, per_lookup }
+import ./lookups { Dollars, Lookup, PerLookup, has_no_repeats, per_lookup }
 import ./offer { offer }
 import ./policy { Policy }
 import ./relevance { Position, can_affect_outcome }
-import ./services { Millis, Services }
+import ./services { Millis, Service, Services }
 
 // All that a decision may depend on. `progress` is that of each call that's under way.
 pub data Situation {
@@ -22,7 +22,23 @@ pub type Move = ask(List<Lookup>) | wait(List<Lookup>) | quote(Dollars) | refer
 
 pub data Choice { move: Move, expected_cost: F64 }
 
+// A service counts as able to answer if it's up, and either it's working on a call, or its quickest
+// call, at 60% of its delay, would end before the most patient customer leaves at 45 seconds.
+pub spec fn is_able(service: Service, is_asked: Bool, waited: Millis) -> Bool {
+  not service.is_down and (is_asked or waited + service.delay * 60 / 100 < 45_000)
+}
+
 pub fn Situation.position(self) -> Position {
+  claim result.known == @known and result.tolerance == @policy.tolerance
+  claim every lookup: Lookup {
+    result.can_answer.get(lookup) == is_able(@services.get(lookup), @is_asked(lookup), @waited)
+  }
+
+  // However slow it is, a service that's up is never written off in a case's first 27 seconds.
+  claim every lookup: Lookup {
+    if @waited < 27_000 and not @services.get(lookup).is_down { result.can_answer.get(lookup) }
+  }
+
   can_answer = per_lookup(lookup => @can_answer(lookup))
   Position { known: @known, can_answer, tolerance: @policy.tolerance }
 }
@@ -35,7 +51,7 @@ fn Situation.can_answer(self, lookup: Lookup) -> Bool {
 // Whether the rules allow this move.
 pub spec fn Situation.allows(self, move: Move) -> Bool {
   match move {
-    :ask(lookups) => every lookup in lookups {
+    :ask(lookups) => has_no_repeats(lookups) and every lookup in lookups {
       can_affect_outcome(@position(), lookup) and not @is_asked(lookup)
     }
     :quote(price) => offer(@known, @policy.tolerance) == price
@@ -48,8 +64,21 @@ pub fn Situation.choices(self) -> List<Choice> {
   claim every choice in result { @allows(choice.move) }
   claim not result.is_empty()
 
+  // A console that always referred would keep the rules too, so no allowed move may be left out.
+  claim any choice in result { choice.move == :refer }
+  claim if offer(@known, @policy.tolerance) is some(price) {
+    any choice in result { choice.move == :quote(price) }
+  }
+
+  claim every lookup: Lookup {
+    if can_affect_outcome(@position(), lookup) and not @is_asked(lookup) {
+      any choice in result { choice.move is :ask(lookups) and lookups.has(lookup) }
+    }
+  }
+
   position = @position()
   useful = Lookup.all.filter(lookup => position.relevance(lookup) == :useful)
+  prove every lookup: Lookup { useful.has(lookup) == can_affect_outcome(position, lookup) }
   estimates = per_lookup(lookup => @estimate(lookup))
   forecast = Forecast {
     known: @known,
@@ -66,8 +95,15 @@ pub fn Situation.choices(self) -> List<Choice> {
 
 fn Situation.moves(self, useful: [Lookup]) -> List<Move> {
   proved require every lookup in useful { can_affect_outcome(@position(), lookup) }
+  proved require has_no_repeats(useful)
   claim every move in result { @allows(move) }
   claim result.has(:refer)
+  claim if offer(@known, @policy.tolerance) is some(price) { result.has(:quote(price)) }
+  claim every lookup in useful {
+    if not @is_asked(lookup) {
+      any move in result { move is :ask(lookups) and lookups.has(lookup) }
+    }
+  }
 
   var moves = List<Move>()
   if offer(@known, @policy.tolerance) is some(price) { moves.push(:quote(price)) }

@@ -52,6 +52,15 @@ test "a service can't answer if it's down, or if everyone would have left by the
   expect not Situation { ..slow, waited: 27_000 }.can_answer(:flood)
 }
 
+test "a call that's under way can answer however late it is, unless its service is down" {
+  progress = PerLookup<F64?> { flood: 0.9, building: none, claims: none }
+  slow = situation(knowing(500, flood: (0, 1)), flood: Service { delay: 30_000 })
+  late = Situation { ..slow, progress, waited: 44_000 }
+  expect late.position().can_answer == PerLookup { flood: true, building: false, claims: true }
+  down = healthy.replacing(:flood, Service { delay: 500, is_down: true })
+  expect not Situation { ..late, services: down }.can_answer(:flood)
+}
+
 test "no move is listed twice" {
   progress = PerLookup<F64?> { flood: 0.5, building: none, claims: none }
   here = Situation { ..situation(knowing(500, flood: (0, 2), claims: (0, 2))), progress }
