@@ -1,9 +1,9 @@
 // One applicant's way through the console. The three rules are claims on `Case`, so they hold for
 // every case that the page can show.
 import ./applicants { Applicant }
-import ./knowledge { Knowledge }
+import ./knowledge { Knowledge, Span }
 import ./lookups { Dollars, Lookup, Risk, per_lookup }
-import ./planner { Choice, Situation }
+import ./planner { Choice, Situation, is_able }
 import ./policy { Policy }
 import ./rating { full_price, is_eligible }
 import ./relevance { Position, can_affect_outcome }
@@ -44,17 +44,85 @@ pub type Case {
   claim every risk: Risk {
     if @stage is :quoted(_) and @known.allows(risk) { is_eligible(risk) }
   }
+  // The console knows what the form said and what its paid calls have answered, and nothing else.
+  claim every lookup: Lookup {
+    @known.spans.get(lookup) == span_from(@applicant, @calls, lookup)
+  }
+  // A lookup is only bought again after it has failed, and not while it's under way or answered.
+  claim every later in 0..@calls.size {
+    every earlier in 0..later {
+      if @calls[earlier].lookup == @calls[later].lookup { @calls[earlier].reply == :failed }
+    }
+  }
+  // A customer is lost exactly when the wait outlasts their patience.
+  claim (@stage == :left) == (@waited > @applicant.patience)
+  claim every pub method { @follows_from(old self) }
+
+spec fn span_from(applicant: Applicant, calls: [Call], lookup: Lookup) -> Span {
+  answer = applicant.truth.get(lookup)
+  if any call in calls { call.lookup == lookup and call.reply == :answered } {
+    Span { best: answer, worst: answer }
+  } else {
+    applicant.form.knowledge().spans.get(lookup)
+  }
+}
+
+// The record only grows. Earlier decisions and calls stay as they were, except that a call that was
+// under way may have got further.
+pub spec fn Case.follows_from(self, earlier: Case) -> Bool {
+  @applicant == earlier.applicant
+    and @decisions.size >= earlier.decisions.size
+    and @calls.size >= earlier.calls.size
+    and (every i, decision in earlier.decisions { identical(@decisions[i], decision) })
+    and (every i, call in earlier.calls { is_same_call(call, @calls[i]) })
+}
+
+spec fn is_same_call(before: Call, after: Call) -> Bool {
+  after.lookup == before.lookup
+    and after.bought_in == before.bought_in
+    and after.started == before.started
+    and (before.reply == :pending or identical(after, before))
+}
 
 spec fn is_true_of(known: Knowledge, applicant: Applicant) -> Bool {
   known.value == applicant.form.value and known.allows(applicant.truth)
 }
 
-// A purchase is judged on how things really stand, and not on stale knowledge or settings.
-spec fn is_judged_on(call: Call, known: Knowledge, services: Services, policy: Policy) -> Bool {
-  position = call.bought_in
-  position.known == known and position.tolerance == policy.tolerance and every lookup: Lookup {
-    if services.get(lookup).is_down { not position.can_answer.get(lookup) }
+// Whether a position is how things really stand, and not stale knowledge or settings. `earlier` has
+// the calls that were made before it.
+spec fn Case.stands_at(
+  self,
+  position: Position,
+  earlier: [Call],
+  services: Services,
+  policy: Policy,
+) -> Bool {
+  position.known == @known and position.tolerance == policy.tolerance and every lookup: Lookup {
+    is_asked = any call in earlier { call.lookup == lookup and call.reply == :pending }
+    position.can_answer.get(lookup) == is_able(services.get(lookup), is_asked, @waited)
   }
+}
+
+// Past the given numbers of old ones, each call and decision is made now, on how things stand. A
+// call starts with no reply.
+spec fn Case.is_newly_judged(
+  self,
+  old_calls: Int,
+  old_decisions: Int,
+  services: Services,
+  policy: Policy,
+) -> Bool {
+  require 0 <= old_calls <= @calls.size, 0 <= old_decisions <= @decisions.size
+
+  earlier = @calls[..old_calls]
+  (every call in @calls[old_calls..] {
+    call.started == @waited
+      and call.reply == :pending
+      and @stands_at(call.bought_in, earlier, services, policy)
+  })
+    and (every decision in @decisions[old_decisions..] {
+      decision.at == @waited and @stands_at(decision.position, earlier, services, policy)
+    })
 }
 
 // Nobody is quoted further from their own full price than the tolerance allows.
@@ -68,7 +136,8 @@ spec fn Case.is_fairly_priced(self, policy: Policy) -> Bool {
 }
 
 pub fn Case.new(applicant: Applicant, services: Services, policy: Policy) -> Case {
-  claim every call in result.calls { is_judged_on(call, result.known, services, policy) }
+  claim result.applicant == applicant and result.waited == 0
+  claim result.is_newly_judged(0, 0, services, policy)
   claim result.is_fairly_priced(policy)
 
   var case = Case { applicant, known: applicant.form.knowledge() }
@@ -100,10 +169,8 @@ pub fn Case.full_price(self) -> Dollars? {
 // Moves the case on by one tick.
 pub fn Case.advance(edit self, services: Services, policy: Policy) {
   claim if not old @is_open() { identical(self, old self) }
-  claim every i in (old @calls.size)..@calls.size {
-    is_judged_on(@calls[i], @known, services, policy)
-  }
-
+  claim if old @is_open() { @waited == old @waited + tick }
+  claim @is_newly_judged(old @calls.size, old @decisions.size, services, policy)
   claim if old @is_open() { @is_fairly_priced(policy) }
 
   if not @is_open() { return }
@@ -120,7 +187,8 @@ pub fn Case.advance(edit self, services: Services, policy: Policy) {
 // Returns whether any call ended.
 fn Case.hear_replies(edit self, services: Services) -> Bool {
   proved require @is_open()
-  claim @is_open()
+  claim @is_open() and @waited == old @waited and @follows_from(old self)
+  claim @calls.size == old @calls.size and @decisions.size == old @decisions.size
 
   var has_news = false
   for edit call in @calls {
@@ -152,7 +220,7 @@ fn Case.decide(edit self, services: Services, policy: Policy, has_news: Bool = f
   choices = situation.choices()
   move = choices[0].move
   match move {
-    :ask(lookups) => for lookup in lookups { @buy(lookup, situation.position()) }
+    :ask(lookups) => @calls.append(lookups.map(lookup => @call_for(lookup, situation.position())))
     :wait(_) => if not has_news { return }  // Waiting some more isn't worth a line in the record.
     :quote(price) => @stage = :quoted(price)
     :refer => @stage = :referred
@@ -161,10 +229,8 @@ fn Case.decide(edit self, services: Services, policy: Policy, has_news: Bool = f
   @decisions.push(Decision { at: @waited, position: situation.position(), choices })
 }
 
-fn Case.buy(edit self, lookup: Lookup, position: Position) {
-  proved require can_affect_outcome(position, lookup)
-
+fn Case.call_for(self, lookup: Lookup, position: Position) -> Call {
   attempt = @calls.count(call => call.lookup == lookup)
   request = Request(luck_of(@applicant.id, lookup, attempt))
-  @calls.push(Call { lookup, bought_in: position, started: @waited, request })
+  Call { lookup, bought_in: position, started: @waited, request }
 }
