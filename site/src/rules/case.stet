@@ -9,6 +9,8 @@ import ./rating { full_price, is_eligible }
 import ./relevance { Position, can_affect_outcome }
 import ./services { Millis, Reply, Request, Services, luck_of, tick }
 
+part blindness
+
 // Between answers, the console looks again this often, in case the services have changed.
 const review_interval: Millis = 500
 
@@ -88,6 +90,16 @@ spec fn is_true_of(known: Knowledge, applicant: Applicant) -> Bool {
   known.value == applicant.form.value and known.allows(applicant.truth)
 }
 
+// A call that's under way gets its reply from its service, and from nowhere else.
+spec fn is_a_tick_later(before: Call, after: Call, services: Services) -> Bool {
+  if before.reply != :pending { return identical(after, before) }
+  var request = before.request
+  reply = request.advance(services.get(before.lookup))
+  identical(after.request, request)
+    and after.reply == reply
+    and after.lasted == before.lasted + tick
+}
+
 // Whether a position is how things really stand, and not stale knowledge or settings. `earlier` has
 // the calls that were made before it.
 spec fn Case.stands_at(
@@ -140,6 +152,10 @@ pub fn Case.new(applicant: Applicant, services: Services, policy: Policy) -> Cas
   claim result.is_newly_judged(0, 0, services, policy)
   claim result.is_fairly_priced(policy)
 
+  // An id would give away the applicant's answers, and how each of their calls is going to go.
+  claim never uses applicants.applicant
+  claim never uses luck_of except [buy]
+
   var case = Case { applicant, known: applicant.form.knowledge() }
   case.decide(services, policy, has_news: true)
   case
@@ -170,8 +186,25 @@ pub fn Case.full_price(self) -> Dollars? {
 pub fn Case.advance(edit self, services: Services, policy: Policy) {
   claim if not old @is_open() { identical(self, old self) }
   claim if old @is_open() { @waited == old @waited + tick }
+
+  // Each reply is the service's own, and none is heard once the customer has gone.
+  claim every i, call in old @calls {
+    if old @is_open() and @stage != :left {
+      is_a_tick_later(call, @calls[i], services)
+    } else {
+      identical(@calls[i], call)
+    }
+  }
+
+  // Nothing is learned from a service while it's down.
+  claim every lookup: Lookup {
+    if services.get(lookup).is_down { @known.spans.get(lookup) == old @known.spans.get(lookup) }
+  }
+
   claim @is_newly_judged(old @calls.size, old @decisions.size, services, policy)
   claim if old @is_open() { @is_fairly_priced(policy) }
+  claim never uses applicants.applicant
+  claim never uses luck_of except [buy]
 
   if not @is_open() { return }
   @waited += tick
@@ -189,6 +222,8 @@ fn Case.hear_replies(edit self, services: Services) -> Bool {
   proved require @is_open()
   claim @is_open() and @waited == old @waited and @follows_from(old self)
   claim @calls.size == old @calls.size and @decisions.size == old @decisions.size
+  claim every i, call in old @calls { is_a_tick_later(call, @calls[i], services) }
+  claim result == any i in 0..@calls.size { @calls[i].reply != (old @calls)[i].reply }
 
   var has_news = false
   for edit call in @calls {
@@ -217,20 +252,26 @@ fn Case.decide(edit self, services: Services, policy: Policy, has_news: Bool = f
   proved require @is_open()
 
   situation = @situation(services, policy)
-  choices = situation.choices()
+  (position, choices) = (situation.position(), situation.choices())
   move = choices[0].move
   match move {
-    :ask(lookups) => @calls.append(lookups.map(lookup => @call_for(lookup, situation.position())))
+    :ask(lookups) => @calls.append(buy(lookups, position, @waited, @applicant.id, @calls))
     :wait(_) => if not has_news { return }  // Waiting some more isn't worth a line in the record.
     :quote(price) => @stage = :quoted(price)
     :refer => @stage = :referred
   }
 
-  @decisions.push(Decision { at: @waited, position: situation.position(), choices })
+  @decisions.push(Decision { at: @waited, position, choices })
 }
 
-fn Case.call_for(self, lookup: Lookup, position: Position) -> Call {
-  attempt = @calls.count(call => call.lookup == lookup)
-  request = Request(luck_of(@applicant.id, lookup, attempt))
-  Call { lookup, bought_in: position, started: @waited, request }
+fn buy(lookups: [Lookup], position: Position, now: Millis, id: Int, earlier: [Call]) -> List<Call> {
+  lookups.map(lookup => {
+    attempt = earlier.count(call => call.lookup == lookup)
+    Call {
+      lookup,
+      bought_in: position,
+      started: now,
+      request: Request(luck_of(id, lookup, attempt)),
+    }
+  })
 }

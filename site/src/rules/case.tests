@@ -53,6 +53,28 @@ test "a customer leaves when their patience runs out" {
   expect case.stage == :left and case.waited == 4_100
 }
 
+test "applicants with the same form are treated alike until an answer differs or one leaves" (
+  id: u16,
+  other: u8,
+  services: Services,
+  policy: Policy,
+) {
+  one = applicant(id)
+  risks = one.form.knowledge().possible_risks()
+  twin = Applicant(id, one.form, risks[Int(other) % risks.size], 48_000 - one.patience)
+  var a = Case(one, services, policy), b = Case(twin, services, policy)
+  loop {
+    expect (a.known, a.stage) == (b.known, b.stage)
+    expect a.calls == b.calls and a.decisions == b.decisions
+    if not a.is_open() { return }
+    a.advance(services, policy)
+    b.advance(services, policy)
+    heard = a.calls.filter(call => call.reply == :answered).map(call => call.lookup)
+    if heard.any(lookup => one.truth.get(lookup) != twin.truth.get(lookup)) { return }
+    if a.waited > min(one.patience, twin.patience) { return }
+  }
+}
+
 // This works from the rate card and the replies alone, so it shares nothing with the code's ranges.
 fn prices_left(case: Case, at: Millis) -> List<(Risk, Dollars?)> {
   heard = case.calls
