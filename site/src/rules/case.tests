@@ -1,4 +1,4 @@
-import ./applicants { applicant }
+import ./applicants { Era, Form, History, Setting, applicant }
 import ./helpers { by_the_river, finish, finished, flood_service }
 import ./lookups { grades }
 import ./planner { Move }
@@ -75,8 +75,12 @@ test "applicants with the same form are treated alike until an answer differs or
   }
 }
 
-// This works from the rate card and the replies alone, so it shares nothing with the code's ranges.
-fn prices_left(case: Case, at: Millis) -> List<(Risk, Dollars?)> {
+// The plain model below works from the rate card and the replies alone, so it shares nothing with
+// the code's ranges, offers or relevance.
+data Home { risk: Risk, price: Dollars? }
+
+// The homes that fit the form, and the answers that had come by this time.
+fn homes_left(case: Case, at: Millis) -> List<Home> {
   heard = case.calls
     .filter(call => call.reply == :answered and call.started + call.lasted <= at)
     .map(call => call.lookup)
@@ -90,33 +94,115 @@ fn prices_left(case: Case, at: Millis) -> List<(Risk, Dollars?)> {
     .filter(
       risk => form.knowledge().allows(risk) and heard.all(it => risk.get(it) == truth.get(it))
     )
-    .map(risk => (risk, full_price(form.value, risk)))
+    .map(risk => Home { risk, price: full_price(form.value, risk) })
+}
+
+// The quote for someone whose home is one of these, or none for a referral.
+fn plain_quote(homes: [Home], policy: Policy) -> Dollars? {
+  var prices = List<Dollars>(), total = 0, weight = 0
+  for home in homes {
+    price = try home.price
+    share = Lookup.all.map(it => [8, 5, 3, 2][home.risk.get(it)])
+    prices.push(price)
+    total += price * share[0] * share[1] * share[2]
+    weight += share[0] * share[1] * share[2]
+  }
+
+  if (try prices.max()) * 100 > (try prices.min()) * (100 + policy.tolerance) { return none }
+  (total + weight / 2) / weight
+}
+
+fn was_under_way(case: Case, lookup: Lookup, at: Millis) -> Bool {
+  case.calls.any(
+    call => call.lookup == lookup
+      and call.started < at
+      and (call.reply == :pending or call.started + call.lasted > at)
+  )
+}
+
+// The lookups that rule 2 allowed at this time.
+fn worth_buying(case: Case, at: Millis, services: Services, policy: Policy) -> List<Lookup> {
+  homes = homes_left(case, at)
+  able = Lookup.all.filter(lookup => {
+    service = services.get(lookup)
+    not service.is_down
+      and (was_under_way(case, lookup, at) or at + service.delay * 6 / 10 < 45_000)
+  })
+
+  // How each home's case would end, once every service that's able to has answered.
+  endings = homes.map(
+    home => plain_quote(
+      homes.filter(other => able.all(it => other.risk.get(it) == home.risk.get(it))),
+      policy,
+    )
+  )
+  var worthwhile = List<Lookup>()
+  for lookup in able {
+    var matters = false
+    for i, a in homes {
+      for j, b in homes {
+        differ_only_here = a.risk.replacing(lookup, 0) == b.risk.replacing(lookup, 0)
+        if differ_only_here and a.price != b.price and endings[i] != endings[j] { matters = true }
+      }
+    }
+
+    if matters and not was_under_way(case, lookup, at) { worthwhile.push(lookup) }
+  }
+
+  worthwhile
+}
+
+// A pointless lookup would seldom be the cheapest move, so this looks at all that were weighed.
+fn considered(decision: Decision) -> List<Lookup> {
+  Lookup.all.filter(
+    lookup => decision.choices.any(choice => choice.move is :ask(lookups) and lookups.has(lookup))
+  )
 }
 
 test "the rules hold as services and settings change" (
   id: u16,
-  first: Services,
-  then: Services,
-  policy: Policy,
+  first: (Services, Policy),
+  then: (Services, Policy),
   ticks: u8,
 ) {
-  var case = Case(applicant(id), first, policy)
-  for _ in 0..ticks % 40 { case.advance(first, policy) }
-  while case.is_open() { case.advance(then, policy) }
+  var case = Case(applicant(id), first.0, first.1)
+  for _ in 0..ticks % 40 { case.advance(first.0, first.1) }
+  changed = case.waited
+  while case.is_open() { case.advance(then.0, then.1) }
 
-  for call in case.calls {
-    left = prices_left(case, call.started)
-    expect left.any(
-      ((a, a_price)) => left.any(
-        ((b, b_price)) => a_price != b_price
-          and a.replacing(call.lookup, 0) == b.replacing(call.lookup, 0)
-      )
-    )
+  for decision in case.decisions {
+    (services, policy) = if decision.at <= changed { first } else { then }
+    expect considered(decision) == worth_buying(case, decision.at, services, policy)
   }
 
-  prices = prices_left(case, case.waited).map(it => it.1)
-  eligible = prices.filter_map(price => price)
+  for call in case.calls {
+    (services, policy) = if call.started <= changed { first } else { then }
+    expect worth_buying(case, call.started, services, policy).has(call.lookup)
+  }
+
+  homes = homes_left(case, case.waited)
+  eligible = homes.filter_map(home => home.price)
   expect case.known.price_range()?.low == eligible.min()
   expect case.known.price_range()?.high == eligible.max()
-  if case.stage is :quoted(_) { expect eligible.size == prices.size }
+  if case.stage is :quoted(price) {
+    expect eligible.size == homes.size
+    expect plain_quote(homes, if case.waited <= changed { first.1 } else { then.1 }) == price
+  }
+}
+
+test "whatever the form, nothing is bought when an outage forces a referral anyway" {
+  set_time_limit(120s)
+  (setting, era, history) = (each(Setting.all), each(Era.all), each(History.all))
+  form = Form { value: 500, setting, era, history }
+  truth = per_lookup(lookup => form.knowledge().spans.get(lookup).best)
+  for down in Lookup.all {
+    services = healthy.replacing(down, Service { delay: 500, is_down: true })
+    case = Case(Applicant(1, form, truth, 45_000), services, Policy {})
+    expect considered(case.decisions[0]) == worth_buying(case, 0, services, Policy {})
+
+    // Only the service that's down could rule out its own worst answer.
+    if form.knowledge().spans.get(down).worst == 3 {
+      expect case.stage == :referred and case.calls.is_empty()
+    }
+  }
 }
