@@ -1,30 +1,23 @@
 // The stream of applicants, the lines that they're served on, and the books so far.
 import ./applicants { applicant }
-import ./books { Tally, tally_of }
+import ./books { Tally }
 import ./case { Case }
+import ./journal { Journal }
 import ./lookups { per_lookup }
 import ./policy { Policy }
 import ./services { Millis, Services, tick }
 import ./trend { Sample, Trend, cases_per_sample, sample_interval }
-import ./yardstick { yardstick }
 
 pub const line_count = 8
 pub const arrival_interval: Millis = 2_000
 
-// The totals cover every case, but only this many of the latest are kept in full.
-pub const records_kept = 200
-
 // A finished case stays on its line until that's needed, so that there's time to read it.
 pub data Line { case: Case, arrived: Millis }
-
-pub data Record { case: Case, tally: Tally, yardstick: Tally }
 
 pub type Simulation {
   pub readonly now: Millis = 0,
   pub readonly lines: List<Line> = [],
-  pub readonly records: List<Record> = [],
-  pub readonly totals: Tally = Tally {},
-  pub readonly yardstick: Tally = Tally {},
+  pub readonly journal: Journal = Journal(),
   pub readonly trend: Trend = Trend {},
   arrivals: Int = 0,
   next_arrival: Millis = 0,
@@ -43,7 +36,7 @@ pub fn Simulation.run(edit self, time: Millis, services: Services, policy: Polic
 
 pub fn Simulation.find(self, id: Int) -> read Case? {
   if @lines.first_where(line => line.case.applicant.id == id) is some(line) { return line.case }
-  @records.first_where(record => record.case.applicant.id == id)?.case
+  @journal.records.first_where(record => record.case.applicant.id == id)?.case
 }
 
 // The newest case that's open, or else the newest of all.
@@ -52,9 +45,10 @@ pub fn Simulation.latest_case(self) -> read Case? {
 }
 
 fn Simulation.serve(edit self, line: Int, services: Services, policy: Policy) {
-  if not @lines[line].case.is_open() { return }
-  @lines[line].case.advance(services, policy)
-  @book_if_finished(line, services, policy)
+  edit case = @lines[line].case
+  if not case.is_open() { return }
+  case.advance(services, policy)
+  if not case.is_open() { @journal.book(case, services, policy) }
 }
 
 // While every line is busy, the next applicant hasn't started yet, and loses no patience.
@@ -63,8 +57,8 @@ fn Simulation.admit(edit self, services: Services, policy: Policy) {
   @arrivals += 1
   @next_arrival = @now + arrival_interval
   taken = Line { case: Case(applicant(@arrivals), services, policy), arrived: @now }
+  if not taken.case.is_open() { @journal.book(taken.case, services, policy) }
   if line == @lines.size { @lines.push(taken) } else { @lines[line] = taken }
-  @book_if_finished(line, services, policy)
 }
 
 // An unused line, or else the one whose case finished longest ago.
@@ -79,25 +73,10 @@ fn Simulation.free_line(self) -> Int? {
     .min_by(line => @lines[line].arrived + @lines[line].case.waited)
 }
 
-fn Simulation.book_if_finished(edit self, line: Int, services: Services, policy: Policy) {
-  case = @lines[line].case
-  if case.is_open() { return }
-  record = Record {
-    case,
-    tally: tally_of(case, policy),
-    yardstick: yardstick(case.applicant, services, policy),
-  }
-
-  @totals.add(record.tally)
-  @yardstick.add(record.yardstick)
-  @records.push(record)
-  if @records.size > records_kept { _ = @records.remove(0) }
-}
-
 fn Simulation.sample(self, services: Services) -> Sample {
   health = per_lookup(lookup => services.get(lookup).health())
   var sample = Sample { at: @now, recent: Tally {}, yardstick: Tally {}, health }
-  for record in @records[max(0, @records.size - cases_per_sample)..] {
+  for record in @journal.records[max(0, @journal.records.size - cases_per_sample)..] {
     sample.recent.add(record.tally)
     sample.yardstick.add(record.yardstick)
   }

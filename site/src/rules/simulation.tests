@@ -20,11 +20,12 @@ test "everyone who arrives is booked once, or is still on a line" (
   for (services, policy) in periods { simulation.run(10_000, services, policy) }
 
   open = simulation.lines.filter(line => line.case.is_open()).map(line => line.case.applicant.id)
-  booked = simulation.records.map(record => record.case.applicant.id)
+  booked = simulation.journal.records.map(record => record.case.applicant.id)
   expect (open + booked).sorted() == List.filled_by(simulation.arrivals, i => i + 1)
-  expect simulation.totals.applicants() == booked.size
-  expect simulation.yardstick.applicants() == booked.size
-  expect simulation.totals.cost() == simulation.records.sum(record => record.tally.cost())
+  expect simulation.journal.totals.applicants() == booked.size
+  expect simulation.journal.yardstick.applicants() == booked.size
+  expect simulation.journal.totals.cost()
+    == simulation.journal.records.sum(record => record.tally.cost())
 }
 
 test "when every line is busy, the next arrival waits for one" {
@@ -35,7 +36,7 @@ test "when every line is busy, the next arrival waits for one" {
     simulation.run(tick, slow, patient)
     if simulation.open_count() == line_count { was_full = true }
     expect simulation.lines.size <= line_count
-    expect simulation.totals.applicants() + simulation.open_count() == simulation.arrivals
+    expect simulation.journal.totals.applicants() + simulation.open_count() == simulation.arrivals
   }
 
   expect was_full and simulation.arrivals < 60
@@ -44,19 +45,19 @@ test "when every line is busy, the next arrival waits for one" {
 test "old records are dropped, and stay in the totals" {
   down = per_lookup(_ => Service { delay: 500, is_down: true })
   simulation = after(500_000, services: down)
-  expect simulation.totals.applicants() == 250 and simulation.records.size == 200
+  expect simulation.journal.totals.applicants() == 250 and simulation.journal.records.size == 200
   expect simulation.find(50) is none and simulation.find(51) is not none
 }
 
 test "the console costs less than buying everything, whether services are quick or slow" {
   delay = each(1_000, 6_000, 20_000)
   simulation = after(300_000, services: per_lookup(_ => Service { delay }))
-  expect simulation.totals.cost() * 100 < simulation.yardstick.cost() * 80
+  expect simulation.journal.totals.cost() * 100 < simulation.journal.yardstick.cost() * 80
 }
 
 test "a sample covers the latest twenty cases" {
   simulation = after(100_000)
-  latest = simulation.records.reversed()[..20]
+  latest = simulation.journal.records.reversed()[..20]
   sample = simulation.trend.samples.last() else panic("there are samples")
   expect sample.at == 100_000 and sample.recent.applicants() == 20
   expect sample.recent.cost() == latest.sum(record => record.tally.cost())

@@ -1,9 +1,9 @@
 // The latest finished cases, to sort, search and filter.
 import fields
 import extra/data_table { DataTable, FilterOption, Query, column }
+import ../rules/journal { Record, records_kept }
 import ../rules/lookups { Dollars }
 import ../rules/services { Millis }
-import ../rules/simulation { Record, records_kept }
 import ../session
 import ../words/figures { money, range_text, seconds }
 import ../words/story { Status, headline }
@@ -54,7 +54,7 @@ pub view Ledger() {
     figure("mispricing", "Mispricing"),
     figure("cost", "Total cost"),
   ]
-  live rows = session.simulation.records.map(row_for)
+  live rows = session.simulation.journal.records.map(row_for)
   live table = data_table.table(
     @rows,
     row => "{row.id}",

@@ -4,13 +4,13 @@ import ../session
 import ../words/figures { money, money_with_cents }
 
 pub view Totals() {
-  live totals = session.simulation.totals
+  live totals = session.simulation.journal.totals
 
   <dl class="totals" aria-label="Totals for finished cases">
     <div class="overall">
       <dt>"Cost per applicant"</dt>
       <dd class="figure">{money_with_cents(@totals.average_cost())}</dd>
-      <dd class="detail">{comparison(@totals, session.simulation.yardstick)}</dd>
+      <dd class="detail">{comparison(@totals, session.simulation.journal.yardstick)}</dd>
     </div>
     for expense in Expense.all {
       <div>
