@@ -1,7 +1,7 @@
 import ./applicants { Applicant, Form }
-import ./helpers { by_the_river, finished, flood_service }
+import ./helpers { by_the_river, finish, finished, flood_service }
 import ./lookups { Grade, Risk }
-import ./services { Service }
+import ./services { Reply, Service, healthy }
 
 // With the flood service down, this home is quoted $1,237. Its full price is $1,200 or $1,296.
 fn guessed(flood: Grade) -> Tally {
@@ -20,6 +20,16 @@ test "each ending is charged, along with the lookups that it took" {
   slow = flood_service(Service { delay: 10_000 })
   expect tally_of(finished(by_the_river(1, patience: 4_000), services: slow), policy)
     == Tally { left: 1, calls: 1, fees: 8, lost_business: 200 }
+}
+
+test "a call is paid for even if it fails, or is dropped" {
+  var failed = Case(by_the_river(1), healthy, Policy {}), dropped = copy failed
+  finish(edit failed, flood_service(Service { delay: 2_000, is_down: true }))
+  finish(edit dropped, flood_service(Service { delay: 30_000 }))
+  for (case, reply) in [(failed, Reply.failed), (dropped, Reply.pending)] {
+    expect case.calls.map(call => call.reply) == [reply]
+    expect tally_of(case, Policy {}) == Tally { referred: 1, calls: 1, fees: 8, staff_cost: 80 }
+  }
 }
 
 test "an overcharge and an undercharge add up, and don't cancel out" {

@@ -22,13 +22,49 @@ pub type Simulation {
   arrivals: Int = 0,
   next_arrival: Millis = 0,
 }
+  // Everyone who has arrived is either being served or booked, and exactly once. Nobody else is.
+  claim @arrivals >= 0
+  claim every id: Int {
+    served = @lines.count(line => line.case.is_open() and line.case.applicant.id == id)
+    booked = @journal.entries.count(entry => entry.case.applicant.id == id)
+    served + booked == if 1 <= id <= @arrivals { 1 } else { 0 }
+  }
+  // A finished case that's still on the board is in the books just as it's shown.
+  claim every line in @lines {
+    line.case.is_open() or any entry in @journal.entries { identical(entry.case, line.case) }
+  }
+  claim @lines.size <= line_count
+
+// What was booked stays booked, and the cases since then are booked under this policy.
+spec fn Simulation.adds_to_books_of(self, earlier: Simulation, policy: Policy) -> Bool {
+  (before, after) = (earlier.journal.entries, @journal.entries)
+  after.size >= before.size and every i, entry in after {
+    if i < before.size { identical(entry, before[i]) } else { entry.policy == policy }
+  }
+}
+
+// Whether this case is on a line or in the books, with all of its calls and decisions so far.
+spec fn Simulation.carries_on(self, case: Case) -> Bool {
+  (any line in @lines { line.case.follows_from(case) })
+    or (any entry in @journal.entries { entry.case.follows_from(case) })
+}
 
 pub fn Simulation.new() -> Simulation { Simulation {} }
 
 pub fn Simulation.run(edit self, time: Millis, services: Services, policy: Policy) {
+  claim @adds_to_books_of(old self, policy)
+  claim every line in old @lines { @carries_on(line.case) }
+
   for _ in 0..time / tick {
+    invariant every earlier in old @lines { @carries_on(earlier.case) }
+
     @now += tick
-    for line in 0..@lines.size { @serve(line, services, policy) }
+    for line in 0..@lines.size {
+      invariant every earlier in old @lines { @carries_on(earlier.case) }
+
+      @serve(line, services, policy)
+    }
+
     if @now >= @next_arrival { @admit(services, policy) }
     if @now % sample_interval == 0 { @trend.add(@sample(services)) }
   }
@@ -45,6 +81,10 @@ pub fn Simulation.latest_case(self) -> read Case? {
 }
 
 fn Simulation.serve(edit self, line: Int, services: Services, policy: Policy) {
+  claim every earlier: Case {
+    if (old self).carries_on(earlier) { @carries_on(earlier) }
+  }
+
   edit case = @lines[line].case
   if not case.is_open() { return }
   case.advance(services, policy)
@@ -53,6 +93,10 @@ fn Simulation.serve(edit self, line: Int, services: Services, policy: Policy) {
 
 // While every line is busy, the next applicant hasn't started yet, and loses no patience.
 fn Simulation.admit(edit self, services: Services, policy: Policy) {
+  claim every earlier: Case {
+    if (old self).carries_on(earlier) { @carries_on(earlier) }
+  }
+
   line = @free_line() else return
   @arrivals += 1
   @next_arrival = @now + arrival_interval
