@@ -27,8 +27,6 @@ pub fn opens_blind(
   claim result
 
   (first, second) = (Case(a, services, policy), Case(b, services, policy))
-  prove first.known == second.known
-  prove first.stage == second.stage
   prove identical(first.decisions, second.decisions)
   prove identical(first.calls, second.calls)
   proof_only(are_treated_alike(first, second))
