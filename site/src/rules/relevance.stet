@@ -1,8 +1,8 @@
 // Whether a lookup can affect what happens to an applicant.
 import ./knowledge { Knowledge }
-import ./lookups { Dollars, Grade, Lookup, PerLookup, Risk, grades }
+import ./lookups { Dollars, Grade, Lookup, PerLookup, Risk, grades, worst_grade }
 import ./offer { Tolerance, offer }
-import ./rating { full_price }
+import ./rating { full_price, is_eligible }
 
 // All that decides whether a lookup can matter.
 pub data Position { known: Knowledge, can_answer: PerLookup<Bool>, tolerance: Tolerance }
@@ -36,6 +36,19 @@ pub spec fn can_affect_outcome(position: Position, lookup: Lookup) -> Bool {
         and full_price(known.value, risk) != full_price(known.value, other)
         and position.outcome_for(risk) != position.outcome_for(other)
     }
+  }
+}
+
+// While a service that can't answer might have had the worst news, a referral is certain, and no
+// other lookup is worth a fee.
+pub proof fn forced_referral_needs_no_lookup(position: Position, missing: Lookup, lookup: Lookup) {
+  require not position.can_answer.get(missing), position.known.spans.get(missing).has(worst_grade)
+  claim not can_affect_outcome(position, lookup)
+
+  prove every risk: Risk {
+    if position.known.allows(risk) { position.outcome_for(risk) is none }
+  } by {
+    prove not is_eligible(risk.replacing(missing, worst_grade))
   }
 }
 
