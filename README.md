@@ -38,19 +38,46 @@ way. The claims are in `site/src/rules`, and the main ones are on the type `Case
 It's also proved that a quote is within the policy's percentage of the applicant's own full price,
 and that a quote is allowed whenever eligibility is sure and the range is narrow enough.
 
+**What the console knows and does** is proved too:
+
+- A range narrows only when a paid call answers. The console knows what the form said and what its
+  calls returned, and nothing else. It learns nothing from a service that's down.
+- No decision depends on a missing answer or on the customer's patience. Two applicants who differ
+  only in those are treated just the same, until a call returns different answers or one of them
+  leaves (`blindness.stet`). A customer is lost exactly when the wait outlasts their patience.
+- Calls and decisions stay on record. A lookup is bought again only after it has failed, and never
+  while it's under way or once it has answered.
+- A service counts as able to answer exactly when it's up, and either it's working on a call, or 60%
+  of its delay would pass before the case is 45 seconds old.
+- The moves that are weighed always include a referral, any quote that's allowed, and asking for
+  each lookup that can affect the outcome and isn't under way.
+- No form rules out its applicant's true answers, and working out an offer always returns.
+
+**So are the totals,** as claims on `Journal` and `Simulation`:
+
+- Everyone who has arrived is either being served or booked, exactly once. A case is booked when it
+  finishes, with all of its calls, and stays booked after its record is dropped.
+- The totals are the sums over those cases of every call's fee, of each quote's distance from that
+  applicant's own full price, and of what a referral or a lost customer cost when the case finished.
+- The records behind "Finished cases" are the latest 200, each with its own costs.
+
 The proofs have limits:
 
-- They take forms to be honest. A form rules some answers out, and that it hasn't ruled out the true
-  ones is checked as each applicant is made.
-- They're about calls that return. That working out an offer never panics is assumed, and tested.
-- They take the rate card and the eligibility rule as given. Those are tested against sums done by
-  hand.
+- They take the rate card, the fees, the eligibility rule and what each form rules out as given. The
+  rate card and the eligibility rule are tested against sums done by hand.
+- They take a service's reply as it comes. How long a call takes and how often it fails are only
+  tested. "Able to answer" is the console's judgment, and not a promise: a service may speed up
+  after it's been written off, and a call that's under way may be too slow to finish.
+- Apart from an offer, they're about calls that return. An overflow, or a `panic` in the code, is
+  caught at run time, and tests look for those.
+- They end at `Simulation`. That the page passes it your settings, and shows its figures, is tested.
 
-**Only tested:** that the console picks a good move from among the allowed ones, that it learns an
-answer only when a call returns it, the judgment that a service is too slow to answer in time, the
-totals, the comparison with buying every lookup, and all that the page draws and says. Page tests
-read back the figures and the drawings. A generated test also checks the three rules against a plain
-model, while the services change in the middle of a case.
+**Only tested:** that the console picks a good move from among the allowed ones, that a quote is the
+weighted average, that applicants arrive and are served on time, the averages and the chart, what
+buying every lookup would cost, and all that the page draws and says. Page tests read back the
+figures and the drawings, and check that each figure in "Finished cases" has a label, and room for
+it, on a phone. A generated test checks the three rules, and every lookup that was weighed, against
+a plain model, while the services and the policy change in the middle of a case.
 
 ## Choices where the brief was silent
 
@@ -70,7 +97,7 @@ model, while the services change in the middle of a case.
 
 | In `site/src` | |
 |-|-|
-| `rules/` | The rate card, ranges, planner, cases and books, with no vars or views |
+| `rules/` | The rate card, ranges, planner, cases, books and their proofs, with no vars or views |
 | `words/` | Plain functions that put cases and decisions into words |
 | `session.stet` | The page's state and its clock |
 | `views/` | A file for each part of the screen, with its styles and page tests |
