@@ -1,3 +1,5 @@
+import ./applicants { applicant }
+
 fn run(edit request: Request, service: Service) -> (Reply, Millis) {
   var elapsed = 0
   loop {
@@ -30,4 +32,11 @@ test "calls take the stated delay and fail at the stated rate, on average" {
   lucks = List.filled_by(2_000, id => luck_of(id, :flood, 0))
   expect 98 <= lucks.sum(luck => luck.percent_of_delay) / 2_000 <= 101
   expect 540 <= lucks.count(luck => luck.roll < 30) <= 660
+}
+
+test "a flood lookup fails as often for a grand home as for a modest one" {
+  ids = List.filled_by(2_000, i => i + 1)
+  grand = ids.filter(id => applicant(id).form.value >= 500)
+  failed = grand.count(id => luck_of(id, :flood, 0).roll < 30)
+  expect 25 <= failed * 100 / grand.size <= 35
 }
