@@ -1,4 +1,4 @@
-import ./applicants { applicant }
+import ./applicants { Applicant, applicant }
 
 fn run(edit request: Request, service: Service) -> (Reply, Millis) {
   var elapsed = 0
@@ -39,4 +39,39 @@ test "a flood lookup fails as often for a grand home as for a modest one" {
   grand = ids.filter(id => applicant(id).form.value >= 500)
   failed = grand.count(id => luck_of(id, :flood, 0).roll < 30)
   expect 25 <= failed * 100 / grand.size <= 35
+}
+
+// Each fact about an applicant, as a question that splits them into two large groups.
+fn facts(one: Applicant) -> List<Bool> {
+  [
+    one.form.value >= 300, Int(one.form.setting) >= 2, Int(one.form.era) >= 2,
+    Int(one.form.history) >= 2, one.truth.flood > 0, one.truth.building > 0, one.truth.claims > 0,
+    one.patience >= 24_000,
+  ]
+}
+
+fn is_as_stated(lucks: [Luck]) -> Bool {
+  97 <= lucks.sum(luck => luck.percent_of_delay) / lucks.size <= 102
+    and 25 <= lucks.count(luck => luck.roll < 30) * 100 / lucks.size <= 34
+}
+
+test "a call's luck has nothing to do with who it's for, or with how their other calls go" {
+  ids = List.filled_by(4_000, i => i + 1)
+  calls = Lookup.all.flat_map(lookup => List.filled_by(3, attempt => (lookup, attempt)))
+  lucks = calls.map(((lookup, attempt)) => ids.map(id => luck_of(id, lookup, attempt)))
+  people = ids.map(id => facts(applicant(id)))
+  for call, its_lucks in lucks {
+    var splits = List.filled_by(people[0].size, fact => people.map(answers => answers[fact]))
+    for other in lucks[..call] {
+      splits.push(other.map(luck => luck.roll < 50))
+      splits.push(other.map(luck => luck.percent_of_delay < 100))
+    }
+
+    for split in splits {
+      for side in [false, true] {
+        group = ids.filter(id => split[id - 1] == side).map(id => its_lucks[id - 1])
+        expect is_as_stated(group)
+      }
+    }
+  }
 }
