@@ -19,14 +19,15 @@ pub fn step(tab: BrowserTab, seconds: Int) {
 pub fn time_shown(tab: BrowserTab) -> Text { tab.texts(css("[role=timer]"))[0] }
 
 // The page at 0:20. Every service was slow from the start, and building details went down at 0:14.
-// Three cases are open, and these seven have finished.
+// Two cases are open, and these eight have finished, in this order.
+//   2 Bea Okafor       fees $18  quoted $549
 //   1 Amir Haddad      fees $26  quoted $1,200
 //   4 Chen Ito         fees $26  left
-//   2 Bea Okafor       fees $18  quoted $549
+//   3 Carlos Baptiste  fees $26  quoted $1,391, for a full price of $1,372
 //   7 Femi Jensen      fees $26  referred
 //   8 Grace Quinn      no fees   referred
-//   3 Carlos Baptiste  fees $26  quoted $1,391, for a full price of $1,372
 //   5 Dara Patel       fees $26  quoted $738, for a full price of $732
+//   6 Elena Costa      fees $8   quoted $1,776
 pub fn open_after_trouble() -> BrowserTab {
   tab = open_at_start()
   tab.click("Everything slow")

@@ -48,7 +48,8 @@ pub data Luck { percent_of_delay: Int, roll: Int }
 
 // Luck depends only on who is asking for what, so that runs with different settings are comparable.
 pub fn luck_of(applicant_id: Int, lookup: Lookup, attempt: Int) -> Luck {
-  var rng = random.stream(applicant_id, attempt * Lookup.all.size + Int(lookup))
+  // Stream 0 is the one that the applicant is drawn from.
+  var rng = random.stream(applicant_id, 1 + attempt * Lookup.all.size + Int(lookup))
   Luck { percent_of_delay: rng.between(fastest_percent, slowest_percent), roll: rng.below(100) }
 }
 

@@ -47,7 +47,7 @@ test "a newcomer takes the line that finished longest ago, and a range can narro
   set_time_limit(120s)
   tab = open_after_trouble()
   expect tab.texts(css(".who strong"))[..4]
-    == ["Hugo Dunne", "Bea Okafor", "Carlos Baptiste", "Imani Kowalski"]
+    == ["Imani Kowalski", "Hugo Dunne", "Carlos Baptiste", "Chen Ito"]
 
   // Carlos is left with $1,372 to $1,422, on a track from $1,248 to $1,522.
   expect percent(tab, "li:nth-child(3) .track .possible", "left") == 45.0

@@ -20,8 +20,8 @@ test "the readout shares each expense among the finished cases" {
   tab = open_after_trouble()
   expect tab.texts(css(".caption")) == ["Per applicant, over the latest 20 cases at 0:20"]
 
-  // These are $148, $25, $160, $180 and $578, each divided by 7.
-  expect tab.texts(css(".readout b")) == ["$21.14", "$3.57", "$22.86", "$25.71", "$82.57"]
+  // These are $156, $25, $160, $180 and $658, each divided by 8.
+  expect tab.texts(css(".readout b")) == ["$19.50", "$3.13", "$20.00", "$22.50", "$82.25"]
 }
 
 test "the layers are stacked in order, and the yardstick is drawn to the same scale" {
@@ -30,14 +30,14 @@ test "the layers are stacked in order, and the yardstick is drawn to the same sc
   // The peak is at 0:12, when buying everything had cost $258 for three cases.
   expect tab.texts(css(".dollars span")) == ["$100", "$50", "$0"]
 
-  // At 0:20, which is 6.7% across, the layers' tops are at $21.14, $24.71, $47.57 and $73.29.
-  edges = ["6.7,100.0", "6.7,78.9", "6.7,75.3", "6.7,52.4", "6.7,26.7"]
+  // At 0:20, which is 6.7% across, the layers' tops are at $19.50, $22.63, $42.63 and $65.13.
+  edges = ["6.7,100.0", "6.7,80.5", "6.7,77.4", "6.7,57.4", "6.7,34.9"]
   for i, expense in Expense.all {
     outline = corners(tab.attribute(css("polygon.expense-{expense.name}"), "points"))
     expect outline.filter(it => it.starts_with("6.7,")) == [edges[i + 1], edges[i]]
   }
 
-  expect corners(tab.attribute(css("polyline"), "points")).last() == "6.7,17.4"
+  expect corners(tab.attribute(css("polyline"), "points")).last() == "6.7,17.8"
 }
 
 test "each service's strip shows its own troubles" {

@@ -5,24 +5,27 @@ with test_tabs
 
 test "each decision has its cause, and the move that won" {
   tab = open_after_trouble()
-  pick(tab, "Carlos Baptiste")
+  pick(tab, "Dara Patel")
   expect tab.texts(css(".prompt")) == [
     "0.0 s The form arrives",
-    "10.0 s Building details failed",
-    "10.4 s Flood risk answered",
-    "12.2 s Past claims answered",
+    "6.0 s Building details failed",
+    "7.6 s Flood risk answered",
+    "9.7 s Past claims answered",
   ]
   expect tab.texts(css(".chosen .move"))
-    == ["Ask for all three", "Wait for flood and claims", "Wait for claims", "Quote $1,391"]
+    == ["Ask for all three", "Wait for flood and claims", "Wait for claims", "Quote $738"]
+
+  // The failure narrows nothing from $600 to $1,020, and the flood risk leaves $648 to $828.
+  expect tab.texts(css(".barred"))
+    == [70, 70, 28].map(width => "No quote: the range is {width}% wide, and the limit is 20%")
+
+  pick(tab, "Carlos Baptiste")
+  expect tab.texts(css(".prompt")).last() == "10.0 s Flood risk answered. Building details failed"
 
   // Quoting is $19 too high 8 times in 13, and $31 too low the other 5.
   last = ".decisions li:last-child"
   expect tab.texts(css("{last} .move")) == ["Quote $1,391", "Refer to staff"]
   expect tab.texts(css("{last} .cost")) == ["$23.62", "$80.00"]
-
-  // The failure at 10.0 s narrows nothing, so the first two decisions both rule a quote out.
-  too_wide = "No quote: the range is 22% wide, and the limit is 20%"
-  expect tab.texts(css(".barred")) == [too_wide, too_wide]
 }
 
 test "a lost customer ends the list" {

@@ -16,7 +16,7 @@ test "the inspector shows what's known about whoever is picked" {
   expect tab.texts(css(".grades b")) == ["Minimal", "Sound", "Worn", "One"]
   expect tab.texts(css(".grades .certain")) == ["Minimal", "One"]
   expect tab.texts(css(".answers small"))
-    == ["Answered “Minimal” in 10.4 s", "Failed after 10.0 s", "Answered “One” in 12.2 s"]
+    == ["Answered “Minimal” in 10.0 s", "Failed after 10.0 s", "Answered “One” in 8.0 s"]
 }
 
 test "a range says when the applicant may be ineligible" {
@@ -29,7 +29,7 @@ test "a range says when the applicant may be ineligible" {
 test "it follows a case to its end, and leaves time to read that before moving on" {
   tab = open_at_start()
   expect tab.is_visible("Pick an applicant to see how the console decided.")
-  step(tab, 3)  // Amir is quoted at 2.6 s.
+  step(tab, 3)  // Amir is quoted at 3.0 s.
   expect tab.texts(name) == ["Amir Haddad"] and tab.texts(css(".facts dd")).has("Quoted $1,200")
   step(tab, 4)
   expect tab.texts(name) == ["Amir Haddad"]

@@ -8,13 +8,13 @@ const names = css(".ledger tbody button")
 test "the ledger lists each finished case, newest arrival first" {
   tab = open_after_trouble()
   expect tab.texts(names) == [
-    "Grace Quinn", "Femi Jensen", "Dara Patel", "Chen Ito", "Carlos Baptiste", "Bea Okafor",
-    "Amir Haddad",
+    "Grace Quinn", "Femi Jensen", "Elena Costa", "Dara Patel", "Chen Ito", "Carlos Baptiste",
+    "Bea Okafor", "Amir Haddad",
   ]
   expect tab.texts(css(".ledger tbody strong"))
-    == ["$80", "$106", "$32", "$206", "$45", "$18", "$26"]
-  expect tab.texts(css(".ledger tbody tr:nth-child(5) > *")) == [
-    "3", "Carlos Baptiste", "Quoted $1,391", "$1,372 – $1,422", "$1,372", "12.2 s", "$26", "$19",
+    == ["$80", "$106", "$8", "$32", "$206", "$45", "$18", "$26"]
+  expect tab.texts(css(".ledger tbody tr:nth-child(6) > *")) == [
+    "3", "Carlos Baptiste", "Quoted $1,391", "$1,372 – $1,422", "$1,372", "10.0 s", "$26", "$19",
     "$45",
   ]
 }
@@ -23,11 +23,11 @@ test "costs sort as numbers, and a name opens its case" {
   tab = open_after_trouble()
   tab.click(css(".ledger th button", text: "Total cost"))
   expect tab.texts(css(".ledger tbody strong"))
-    == ["$18", "$26", "$32", "$45", "$80", "$106", "$206"]
+    == ["$8", "$18", "$26", "$32", "$45", "$80", "$106", "$206"]
 
-  // Chen's line has been given to someone else by now.
-  tab.click(css(".ledger button", text: "Chen Ito"))
-  expect tab.texts(css(".person h3")) == ["Chen Ito"]
+  // Bea's line has been given to someone else by now.
+  tab.click(css(".ledger button", text: "Bea Okafor"))
+  expect tab.texts(css(".person h3")) == ["Bea Okafor"]
 }
 
 test "a search narrows the list" {
@@ -58,7 +58,7 @@ test "on a phone or a small tablet, each figure in an entry has its label beside
   tab = open_after_trouble()
   for width in [390, 768] {
     tab.resize(width, 800)
-    entry = ".ledger tbody tr:nth-child(5)"
+    entry = ".ledger tbody tr:nth-child(6)"
     expect tab.texts(css("{entry} > :first-child")) == ["No. 3"]
 
     var lines = List<Text>()
@@ -75,7 +75,7 @@ test "on a phone or a small tablet, each figure in an entry has its label beside
 
     expect lines == [
       "Applicant: Carlos Baptiste", "Outcome: Quoted $1,391", "Final range: $1,372 – $1,422",
-      "Full price: $1,372", "Waited: 12.2 s", "Lookups: $26", "Mispricing: $19", "Total cost: $45",
+      "Full price: $1,372", "Waited: 10.0 s", "Lookups: $26", "Mispricing: $19", "Total cost: $45",
     ]
   }
 }

@@ -15,15 +15,15 @@ test "the totals add up the finished cases" {
   expect tab.texts(css(".totals dt"))
     == ["Cost per applicant", "Lookups", "Mispricing", "Referrals", "Lost customers"]
 
-  // The console spent $513 on the seven. Buying everything costs $26 for each of the three who
-  // finished before the outage, $180 for losing Chen, and $80 for each of the other four.
-  expect tab.texts(css(".totals .figure")) == ["$73.29", "$148", "$25", "$160", "$180"]
+  // The console spent $521 on the eight. Buying everything costs $26 for each of the three who
+  // finished before the outage, $180 for losing Chen, and $80 for each of the other five.
+  expect tab.texts(css(".totals .figure")) == ["$65.13", "$156", "$25", "$160", "$180"]
   expect tab.texts(css(".totals .detail")) == [
-    "against $82.57 for buying every lookup",
-    "17 bought for 7 applicants",
+    "against $82.25 for buying every lookup",
+    "18 bought for 8 applicants",
     "$25 too high, $0 too low",
-    "2 of 7 applicants",
-    "1 of 7 applicants",
+    "2 of 8 applicants",
+    "1 of 8 applicants",
   ]
 }
 
