@@ -1,5 +1,5 @@
 import test_tabs { css, open_tab, wait }
-import ../helpers { open_after_trouble }
+import ../helpers { open_after_trouble, open_at_start, step }
 
 with test_tabs
 
@@ -17,6 +17,16 @@ test "the ledger lists each finished case, newest arrival first" {
     "3", "Carlos Baptiste", "Quoted $1,391", "$1,372 – $1,422", "$1,372", "10.0 s", "$26", "$19",
     "$45",
   ]
+}
+
+test "an ineligible applicant's final range doesn't pass for a sure one" {
+  tab = open_at_start()
+  tab.click("Building outage")
+  step(tab, 35)
+
+  // Her building is unsafe, and the console never found out.
+  expect tab.texts(css(".ledger tbody tr:first-child > *"))[1..5]
+    == ["Rosa Garcia", "Referred", "$1,248 – $1,722 or ineligible", "Ineligible"]
 }
 
 test "costs sort as numbers, and a name opens its case" {
