@@ -1,5 +1,10 @@
 import test_tabs { css, open_tab, role }
-import ./helpers { open_at_start, time_shown }
+import ./helpers { open_at_start, pick, step, time_shown }
+import ./rules/lookups { Lookup }
+import ./rules/policy { Policy }
+import ./rules/services { Service, healthy }
+import ./rules/simulation { Simulation }
+import ./words/figures { range_text }
 
 with test_tabs
 
@@ -30,6 +35,38 @@ test "typing a search doesn't set off the shortcuts" {
   tab.type(css("input[type=search]"), "sp3")
   expect time_shown(tab) == "0:00" and tab.is_visible("Resume")
   expect tab.texts(css(".health")) == ["Healthy", "Healthy", "Healthy"]
+}
+
+test "wherever a range is shown, it's the case's own, and says if they may be ineligible" {
+  set_time_limit(120s)
+
+  // At each of these times, the outage has left someone on the board who may be ineligible.
+  (down, seconds) = each((Lookup.flood, 36), (Lookup.building, 16), (Lookup.claims, 36))
+  tab = open_at_start()
+  tab.click("{down.title} online")
+  step(tab, seconds)
+  var same_run = Simulation()
+  outage = healthy.replacing(down, Service { ..healthy.get(down), is_down: true })
+  same_run.run(seconds * 1_000, outage, Policy {})
+  expect same_run.lines.any(line => not line.case.is_open() and line.case.known.may_be_ineligible())
+
+  for line in same_run.lines {
+    (name, known) = (line.case.applicant.name, line.case.known)
+    pick(tab, name)
+    var shown =
+      tab.texts(css(".line[aria-pressed=true] .range")) + tab.texts(css(".facts > :first-child"))
+    if not line.case.is_open() {
+      row = tab.texts(css(".ledger tbody button")).find(name) else panic("the case is listed")
+      shown.push(tab.texts(css(".ledger tbody tr > :nth-child(4)"))[row])
+    }
+
+    for text in shown {
+      expect text.contains(range_text(known.price_range()))
+      if known.price_range() is not none {
+        expect text.contains("ineligible") == known.may_be_ineligible()
+      }
+    }
+  }
 }
 
 test "random use doesn't break the page" {
