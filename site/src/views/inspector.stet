@@ -6,7 +6,7 @@ import ../rules/case { Case }
 import ../rules/lookups { Lookup, answer_name, grades }
 import ../session
 import ../words/figures { money, range_text }
-import ../words/story { headline, home_text, lookup_news }
+import ../words/story { headline, home_text, lookup_news, range_caveat }
 
 pub view Inspector() {
   <aside id="inspector" class="panel" aria-label="One applicant">
@@ -44,9 +44,7 @@ view CaseDetails(case: Case) {
       <div>
         <dt>"Still possible"</dt>
         <dd>{range_text(case.known.price_range())}</dd>
-        if case.known.may_be_ineligible() and case.known.price_range() is not none {
-          <dd class="note tone-left">"or ineligible"</dd>
-        }
+        if range_caveat(case.known) is some(caveat) { <dd class="note tone-left">{caveat}</dd> }
       </div>
       <div>
         <dt>"Full price"</dt>

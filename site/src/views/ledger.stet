@@ -6,7 +6,7 @@ import ../rules/lookups { Dollars }
 import ../rules/services { Millis }
 import ../session
 import ../words/figures { money, range_text, seconds }
-import ../words/story { Status, headline }
+import ../words/story { Status, headline, range_caveat }
 
 data Row {
   id: Int,
@@ -14,6 +14,7 @@ data Row {
   status: Status,
   ending: Text,
   range: Text,
+  caveat: Text?,
   full_price: Dollars?,
   mispricing: Dollars,
   fees: Dollars,
@@ -32,6 +33,7 @@ fn row_for(record: Record) -> Row {
     status: news.status,
     ending: news.title,
     range: range_text(case.known.price_range()),
+    caveat: range_caveat(case.known),
     full_price: case.full_price(),
     mispricing: tally.spent_on(:mispricing),
     fees: tally.fees,
@@ -94,7 +96,10 @@ view Cell(row: Row, field: Str) {
     "id" => <span><span class="narrow-only">"No. "</span>"{row.id}"</span>
     "name" => <button class="link" on.click={session.inspect(row.id)}>{row.name}</button>
     "status" => <span class="tone-{row.status.name}">{row.ending}</span>
-    "range" => <span>{row.range}</span>
+    "range" => <span>
+      {row.range}
+      if row.caveat is some(caveat) { <small class="caveat tone-left">" {caveat}"</small> }
+    </span>
     "full_price" => <span>{row.full_price.map(money) else "Ineligible"}</span>
     "waited" => <span>{seconds(row.waited)}</span>
     "fees" => <span>{money(row.fees)}</span>

@@ -2,9 +2,15 @@
 import ./figures { lookup_list, money, seconds }
 import ../rules/applicants { Form }
 import ../rules/case { Case }
+import ../rules/knowledge { Knowledge }
 import ../rules/lookups { Dollars, Lookup, answer_name }
 
 pub fn home_text(form: Form) -> Text { "{form.era.label} {form.setting.label}" }
+
+// What has to be said beside a range, if the full answer might be no price at all.
+pub fn range_caveat(known: Knowledge) -> Text? {
+  if known.may_be_ineligible() and known.price_range() is not none { "or ineligible" } else { none }
+}
 
 pub table Status | label: Str {
   asking         | "Asking"
