@@ -1,4 +1,4 @@
-import ../rules/applicants { Applicant }
+import ../rules/applicants { Applicant, applicant }
 import ../rules/helpers { by_the_river, finished, flood_service }
 import ../rules/lookups { Grade, Risk, per_lookup }
 import ../rules/policy { Policy }
@@ -73,4 +73,19 @@ test "the console only says that it's waiting for calls that still matter" {
 
   expect case.pending_call(:claims) is not none
   expect told(case) == "Waiting 1.0 s, for building"
+}
+
+test "the reason for not buying a lookup keeps up with its service, while others are awaited" {
+  slow = per_lookup(_ => Service { delay: 9_000 })
+  outage = slow.replacing(:building, Service { delay: 9_000, is_down: true })
+  var case = Case(applicant(9), slow, Policy {})
+  expect lookup_news(case, :building).text == "Held back for now"
+
+  for _ in 0..5 { case.advance(outage, Policy {}) }
+  expect case.is_open()
+  expect lookup_news(case, :building).text == "Not bought: the service can't answer in time"
+
+  for _ in 0..5 { case.advance(slow, Policy {}) }
+  expect case.is_open()
+  expect lookup_news(case, :building).text == "Held back for now"
 }
