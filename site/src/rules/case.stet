@@ -201,6 +201,13 @@ pub fn Case.advance(edit self, services: Services, policy: Policy) {
     if services.get(lookup).is_down { @known.spans.get(lookup) == old @known.spans.get(lookup) }
   }
 
+  // The page explains an open case by its latest decision. Twice a second, that's brought up to
+  // date with the services and the tolerance, even if the console only goes on waiting.
+  claim if @is_open() and @waited % 500 == 0 {
+    @decisions.last() is some(latest)
+      and @stands_at(latest.position, @calls[..old @calls.size], services, policy)
+  }
+
   claim @is_newly_judged(old @calls.size, old @decisions.size, services, policy)
   claim if old @is_open() { @is_fairly_priced(policy) }
   claim never uses applicants.applicant
