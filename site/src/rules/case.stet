@@ -263,7 +263,9 @@ fn Case.decide(edit self, services: Services, policy: Policy, has_news: Bool = f
   move = choices[0].move
   match move {
     :ask(lookups) => @calls.append(buy(lookups, position, @waited, @applicant.id, @calls))
-    :wait(_) => if not has_news { return }  // Waiting some more isn't worth a line in the record.
+
+    // Waiting some more isn't worth a line in the record, unless the grounds for it have changed.
+    :wait(_) => if not has_news and @decisions.last()?.position == position { return }
     :quote(price) => @stage = :quoted(price)
     :refer => @stage = :referred
   }
