@@ -62,6 +62,16 @@ test "pointing at the chart reads an earlier moment, until the pointer leaves" {
   expect tab.texts(css(".caption")) == ["Per applicant, over the latest 20 cases at 0:20"]
 }
 
+test "the arrow keys read an earlier moment too, until the focus leaves" {
+  tab = open_after_trouble()
+  tab.focus(css(".plot"))
+  for _ in 0..4 { tab.press("left") }
+  expect tab.texts(css(".caption")) == ["Per applicant, over the latest 20 cases at 0:12"]
+  expect tab.texts(css(".readout b")) == ["$23.33", "$0.00", "$0.00", "$60.00", "$86.00"]
+  tab.focus("Resume")
+  expect tab.texts(css(".caption")) == ["Per applicant, over the latest 20 cases at 0:20"]
+}
+
 test "after five minutes, the chart scrolls" {
   health = per_lookup(_ => Health.healthy)
   trend = Trend { samples: [Sample { at: 400_000, recent: Tally {}, yardstick: Tally {}, health }] }
