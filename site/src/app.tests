@@ -69,6 +69,13 @@ test "wherever a range is shown, it's the case's own, and says if they may be in
   }
 }
 
+test "the keyboard can reach every tip that isn't given elsewhere" {
+  tab = open_tab("/")
+
+  // The inspector repeats a line's tips, and the services' panel names the chart's icons.
+  expect tab.count(css("[data-tip]:not(button, [tabindex='0'], .line *, .chart .service)")) == 0
+}
+
 test "random use doesn't break the page" {
   set_time_limit(120s)
   open_tab("/").run_random_steps(60)

@@ -72,6 +72,28 @@ test "the arrow keys read an earlier moment too, until the focus leaves" {
   expect tab.texts(css(".caption")) == ["Per applicant, over the latest 20 cases at 0:20"]
 }
 
+test "the keys reach every moment that the pointer does, and stop at each end" {
+  set_time_limit(120s)
+  tab = open_after_trouble()
+  (width, reading) = (tab.bounding_box(css(".plot")).width, css(".caption, .readout b"))
+  var pointed = List<List<Text>>()
+  for second in 2..=20 by 2 {
+    tab.point_at(css(".plot"), width * F64(second) / 300.0, 20.0)
+    pointed.push(tab.texts(reading))
+  }
+
+  tab.hover("Resume")
+  tab.focus(css(".plot"))
+  for (key, moments) in [("left", pointed.reversed()), ("right", pointed)] {
+    for moment in moments {
+      expect tab.texts(reading) == moment
+      tab.press(key)
+    }
+  }
+
+  expect tab.texts(reading) == pointed.last()
+}
+
 test "after five minutes, the chart scrolls" {
   health = per_lookup(_ => Health.healthy)
   trend = Trend { samples: [Sample { at: 400_000, recent: Tally {}, yardstick: Tally {}, health }] }
