@@ -63,7 +63,10 @@ view CaseLookup(case: Case, lookup: Lookup) {
 view RangeLegend() {
   <ul class="legend">
     <li><span class="swatch possible"></span>"Still possible"</li>
-    <li data-tip="What full information would give. You can see it, and the console can't.">
+    <li
+      tabindex="0"
+      data-tip="What full information would give. You can see it, and the console can't."
+    >
       <span class="truth"></span>"Full price"
     </li>
     <li><span class="swatch hatched"></span>"May be ineligible"</li>

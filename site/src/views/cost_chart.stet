@@ -3,7 +3,7 @@ import ./lookup_mark { LookupIcon }
 import ../rules/books { Expense }
 import ../rules/lookups { Lookup }
 import ../rules/services { Millis }
-import ../rules/trend { Sample, Trend, cases_per_sample, time_kept }
+import ../rules/trend { Sample, Trend, cases_per_sample, sample_interval, time_kept }
 import ../session
 import ../words/figures { clock, money, money_with_cents }
 
@@ -36,7 +36,7 @@ fn points(line: [(F64, F64)]) -> Text {
 }
 
 pub view CostChart() {
-  // How far across the plot the pointer is, from 0 to 1.
+  // How far across the plot the pointer is, from 0 to 1. The arrow keys move it too.
   var pointer: F64? = none
 
   live trend = session.simulation.trend
@@ -44,6 +44,11 @@ pub view CostChart() {
     some(share) =>
       @trend.nearest(@trend.start() + (share * F64(time_kept)).to_int_clamped(0, time_kept))
     none => @trend.samples.last()
+  }
+
+  fn move_pointer(time: Millis) {
+    sample = @shown else return
+    @pointer = x_of(@trend, sample.at + time) / 100.0
   }
 
   <section class="panel" aria-label="Cost over time">
@@ -60,8 +65,14 @@ pub view CostChart() {
       </div>
       <div
         class="plot"
+        role="group"
+        aria-label="Chart. The left and right arrow keys read other moments"
+        tabindex="0"
         on.pointermove={@pointer = event.x / event.width}
         on.pointerleave={@pointer = none}
+        on.keydown.left.prevent={move_pointer(-sample_interval)}
+        on.keydown.right.prevent={move_pointer(sample_interval)}
+        on.blur={@pointer = none}
       >
         <Plot trend={@trend}/>
         if @pointer is not none and @shown is some(sample) {

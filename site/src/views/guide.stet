@@ -36,6 +36,7 @@ pub view Guide(children: view(), on.close) {
     <Deciding/>
     <h3>"Keys"</h3>
     children()
+    <p>"While the chart has the focus, the left and right arrow keys read earlier moments."</p>
   </dialog.Dialog>
 }
 
