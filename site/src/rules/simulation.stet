@@ -55,6 +55,15 @@ pub fn Simulation.run(edit self, time: Millis, services: Services, policy: Polic
   claim @adds_to_books_of(old self, policy)
   claim every line in old @lines { @carries_on(line.case) }
 
+  // A case keeps the rules for whatever settings it's given, so those have to be the analyst's.
+  claim before Case.new(_, its_services, its_policy) {
+    its_services == services and its_policy == policy
+  }
+
+  claim before Case.advance(_, its_services, its_policy) {
+    its_services == services and its_policy == policy
+  }
+
   for _ in 0..time / tick {
     invariant every earlier in old @lines { @carries_on(earlier.case) }
 
