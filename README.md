@@ -9,6 +9,25 @@ services. It runs in the browser with no server. It's written in Stet, whose pag
     stet prove          # proves the claims
     stet test           # runs the tests, some of them in Chromium
 
+## Questions for the owner
+
+The brief doesn't settle these, and each one affects what the page reports.
+
+1. **Can a form be trusted?** Today it's never wrong: a home on a hill can't flood. So about 64% of
+   applicants count as eligible from the form alone, and rules 1 and 3 would fail for one who lied.
+   The alternative is to check all three answers before any quote, and refer everyone in an outage.
+2. **Is an ineligible applicant who leaves a lost customer?** Today they cost the full amount, though
+   they couldn't have been insured. They're 7% of those lost under "Everything slow". The
+   alternative is to count them apart, at no cost.
+3. **Should people lose patience while every line is busy?** Today they're held back for free, so
+   severe trouble loses fewer customers than it would. No scenario causes that under the default
+   policy. With 20-second delays, a 0% range and both costs at $150, 253 of 300 get in. The
+   alternative is a queue that they can leave, or more lines.
+4. **Should "buying every lookup" follow the services through a case?** Today it uses them as they
+   are when the case finishes, so each change can misjudge up to eight cases, and the error stays in
+   the total. An outage, for one, wipes out the fees that it would already have paid. The
+   alternative is to run that policy beside the console.
+
 ## Using it
 
 - **Make trouble** with a scenario, or set each service's delay and failure rate, or switch it off.
@@ -17,7 +36,8 @@ services. It runs in the browser with no server. It's written in Stet, whose pag
 - **Pick one** to see their range narrow over time, and the moves that the console weighed.
 - **Change the policy:** how wide a range may be quoted on, and what a referral or a lost customer
   costs. Start over sends the same applicants again, so that two policies can be compared.
-- **Read the cost** in the totals, the chart and the list of finished cases.
+- **Read the cost** in the totals, the chart and the list of finished cases. Point at the chart, or
+  focus it and use the arrow keys, to read an earlier moment.
 
 "How it works" has the rate card and the keys.
 
@@ -28,7 +48,7 @@ way. The claims are in `site/src/rules`, and the main ones are on the type `Case
 
 1. **The price that full information would give is always within the range,** both now and at each
    earlier decision. The range is no wider than it has to be: some possible answers give each end.
-   An ineligible applicant has no such price, and is always marked as possibly ineligible.
+   An ineligible applicant has no such price, and always counts as possibly ineligible.
 2. **No lookup is bought when it can't affect the outcome.** At each purchase, two of its possible
    answers differ in the full price or in eligibility, and also in the quote or referral that would
    follow once every service that can answer has. So nothing is bought from a service that's down,
@@ -47,6 +67,8 @@ and that a quote is allowed whenever eligibility is sure and the range is narrow
   leaves (`blindness.stet`). A customer is lost exactly when the wait outlasts their patience.
 - Calls and decisions stay on record. A lookup is bought again only after it has failed, and never
   while it's under way or once it has answered.
+- Twice a second, an open case's latest decision is brought up to date with which services can
+  answer and how wide a range may be. The page explains the case from that decision.
 - A service counts as able to answer exactly when it's up, and either it's working on a call, or 60%
   of its delay would pass before the case is 45 seconds old.
 - The moves that are weighed always include a referral, any quote that's allowed, and asking for
@@ -66,30 +88,35 @@ The proofs have limits:
 - They take the rate card, the fees, the eligibility rule and what each form rules out as given. The
   rate card and the eligibility rule are tested against sums done by hand.
 - They take a service's reply as it comes. How long a call takes and how often it fails are only
-  tested. "Able to answer" is the console's judgment, and not a promise: a service may speed up
+  tested, as is that neither depends on who the call is for.
+- Rule 2 is about the moment of purchase. A call may still fail, or be dropped once other answers
+  are in. "Able to answer" is the console's judgment, and not a promise: a service may speed up
   after it's been written off, and a call that's under way may be too slow to finish.
 - Apart from an offer, they're about calls that return. An overflow, or a `panic` in the code, is
   caught at run time, and tests look for those.
-- They end at `Simulation`. That the page passes it your settings, and shows its figures, is tested.
+- They end at `Simulation`, which is proved to hand each case the settings that it's given. That the
+  page passes it yours, and shows its figures and each "or ineligible", is tested.
 
-**Only tested:** that the console picks a good move from among the allowed ones, that a quote is the
-weighted average, that applicants arrive and are served on time, the averages and the chart, what
-buying every lookup would cost, and all that the page draws and says. Page tests read back the
-figures and the drawings, and check that each figure in "Finished cases" has a label, and room for
-it, on a phone. A generated test checks the three rules, and every lookup that was weighed, against
-a plain model, while the services and the policy change in the middle of a case.
+**Only tested:** that the console picks a good move from among the allowed ones, and that the record
+shows the moves that it weighed and the one that it made. So too that a quote is the weighted
+average, that applicants arrive and are served on time, the averages and the chart, what buying
+every lookup would cost, and all that the page draws and says. Page tests read back the figures and
+the drawings, and check that each figure in "Finished cases" has a label, and room for it, on a
+phone. A generated test checks the three rules, and every lookup that was weighed, against a plain
+model, while the services and the policy change in the middle of a case.
 
 ## Choices where the brief was silent
 
 - The console makes the allowed move with the lowest expected cost, looking ahead over every order
   in which it could ask. It knows each service's current delay and failure rate, how common each
   answer is, and that patience is spread evenly from 3 to 45 seconds.
+- Expected costs are estimates from each service's average delay. They run about a tenth too low
+  under "Everything slow", since the last of several calls takes longer than the average one.
 - A quote on a range is the average of the possible prices, weighted by how likely each is.
 - Someone who is sure to be ineligible is referred, for staff to decline.
 - Every call is paid for, even if it fails or is dropped. A case enters the totals when it finishes.
 - An applicant arrives every two seconds. While all eight lines are busy, the next one is held back.
-- "Buying every lookup" is worked out for each applicant from the services as they are when the case
-  finishes, so it's rough just after a change. It's arithmetic, and buys nothing.
+- "Buying every lookup" is arithmetic, done for each applicant as the case finishes. It buys nothing.
 - The page opens two minutes into a calm run. Nothing is saved between visits.
 - All the prices, fees and people are made up.
 
