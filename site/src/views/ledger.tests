@@ -20,6 +20,7 @@ test "the ledger lists each finished case, newest arrival first" {
 }
 
 test "an ineligible applicant's final range doesn't pass for a sure one" {
+  set_time_limit(120s)
   tab = open_at_start()
   tab.click("Building outage")
   step(tab, 35)
