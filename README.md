@@ -20,9 +20,9 @@ The brief doesn't settle these, and each one affects what the page reports.
    they couldn't have been insured. They're 7% of those lost under "Everything slow". The
    alternative is to count them apart, at no cost.
 3. **Should people lose patience while every line is busy?** Today they're held back for free, so
-   severe trouble loses fewer customers than it would. No scenario causes that under the default
-   policy. With 20-second delays, a 0% range and both costs at $150, 253 of 300 get in. The
-   alternative is a queue that they can leave, or more lines.
+   severe trouble loses fewer customers than it would. Under the default policy, each scenario lets
+   in all 300 who are due in ten minutes. With 20-second delays, a 0% range and both costs at $150,
+   253 get in. The alternative is a queue that they can leave, or more lines.
 4. **Should "buying every lookup" follow the services through a case?** Today it uses them as they
    are when the case finishes, so each change can misjudge up to eight cases, and the error stays in
    the total. An outage, for one, wipes out the fees that it would already have paid. The
