@@ -1,4 +1,5 @@
 import test_tabs { BrowserTab, css, open_tab }
+import ./rules/lookups { Lookup }
 
 // The page, paused at 0:00 before anyone has arrived. These are the first to come.
 //   1 Amir Haddad    $500,000  flood 0–1  building 0–1  claims 0–2  truth 0, 0, 0
@@ -34,6 +35,16 @@ pub fn open_after_trouble() -> BrowserTab {
   step(tab, 14)
   tab.click("Building details online")
   step(tab, 6)
+  tab
+}
+
+// The page at 0:00, with settings that keep more than eight cases open at once.
+pub fn open_in_severe_trouble() -> BrowserTab {
+  tab = open_at_start()
+  for lookup in Lookup.all { tab.type("{lookup.title} delay", "30000") }
+  tab.type("Widest range to quote on", "0")
+  tab.type("Cost of a referral", "150")
+  tab.type("Cost of a lost customer", "150")
   tab
 }
 

@@ -1,5 +1,8 @@
 import ./services { Service, healthy }
 
+const crawling = per_lookup(_ => Service { delay: 30_000 })
+const exacting = Policy { tolerance: 0, referral_cost: 150, lost_customer_cost: 150 }
+
 fn after(time: Millis, services: Services = healthy, policy: Policy = Policy {}) -> Simulation {
   var simulation = Simulation()
   simulation.run(time, services, policy)
@@ -40,6 +43,18 @@ test "when every line is busy, the next arrival waits for one" {
   }
 
   expect was_full and simulation.arrivals < 60
+}
+
+test "ten minutes of severe trouble are counted in full, and then the board has eight lines again" {
+  set_time_limit(120s)
+  var simulation = after(600_000, services: crawling, policy: exacting)
+  totals = simulation.journal.totals
+  expect (totals.applicants(), totals.left, totals.referred) == (291, 192, 10)
+  expect (totals.lost_business, totals.staff_cost, totals.fees) == (28_800, 1_500, 5_542)
+  expect simulation.lines.size > 8
+
+  simulation.run(120_000, healthy, exacting)
+  expect simulation.lines.size == 8
 }
 
 test "old records are dropped, and stay in the totals" {

@@ -1,5 +1,6 @@
 import test_tabs { css, open_tab }
-import ../helpers { open_after_trouble, open_at_start, percent, pick, step }
+import ../helpers { open_after_trouble, open_at_start, open_in_severe_trouble, percent, pick, step }
+import ../rules/applicants { applicant }
 
 with test_tabs
 
@@ -61,4 +62,14 @@ test "an ineligible applicant's diamond is in the hatching, and nobody else's is
   expect tab.texts(css(".line[aria-pressed=true] .prices")) == ["No price"]
   expect tab.count(css(".line[aria-pressed=true] .hatched .truth")) == 1
   expect tab.count(css(".cap .truth")) == 1 and tab.count(css(".track .truth")) == 7
+}
+
+test "in severe trouble, everyone who is due is on the board or in the totals" {
+  set_time_limit(120s)
+  tab = open_in_severe_trouble()
+  step(tab, 60)
+  expect tab.texts(css(".line.open .who strong")).sorted()
+    == [18, 21, 23, 25, 26, 27, 28, 29, 30].map(id => applicant(id).name).sorted()
+  expect tab.texts(css(".totals .figure"))[1] == "$384"
+  expect tab.texts(css(".totals .detail"))[3..] == ["2 of 21 applicants", "13 of 21 applicants"]
 }
