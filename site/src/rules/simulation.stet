@@ -22,8 +22,10 @@ pub type Simulation {
   arrivals: Int = 0,
   next_arrival: Millis = 0,
 }
+  claim @now >= 0 and @now % tick == 0
+  // Everyone who is due has arrived, and nobody else has.
+  claim @arrivals >= 0 and due_at(@arrivals) <= @now < due_at(@arrivals + 1)
   // Everyone who has arrived is either being served or booked, and exactly once. Nobody else is.
-  claim @arrivals >= 0
   claim every id: Int {
     served = @lines.count(line => line.case.is_open() and line.case.applicant.id == id)
     booked = @journal.entries.count(entry => entry.case.applicant.id == id)
@@ -34,6 +36,9 @@ pub type Simulation {
     line.case.is_open() or any entry in @journal.entries { identical(entry.case, line.case) }
   }
   claim @lines.size <= line_count
+
+// The first applicant is due at 0.1 s, and another every two seconds.
+spec fn due_at(id: Int) -> Int { 100 + (id - 1) * 2_000 }
 
 // What was booked stays booked, and the cases since then are booked under this policy.
 spec fn Simulation.adds_to_books_of(self, earlier: Simulation, policy: Policy) -> Bool {
@@ -67,14 +72,13 @@ pub fn Simulation.run(edit self, time: Millis, services: Services, policy: Polic
   for _ in 0..time / tick {
     invariant every earlier in old @lines { @carries_on(earlier.case) }
 
-    @now += tick
     for line in 0..@lines.size {
       invariant every earlier in old @lines { @carries_on(earlier.case) }
 
       @serve(line, services, policy)
     }
 
-    if @now >= @next_arrival { @admit(services, policy) }
+    @move_clock(services, policy)
     if @now % sample_interval == 0 { @trend.add(@sample(services)) }
   }
 }
@@ -101,12 +105,14 @@ fn Simulation.serve(edit self, line: Int, services: Services, policy: Policy) {
 }
 
 // While every line is busy, the next applicant hasn't started yet, and loses no patience.
-fn Simulation.admit(edit self, services: Services, policy: Policy) {
+fn Simulation.move_clock(edit self, services: Services, policy: Policy) {
   claim every earlier: Case {
     if (old self).carries_on(earlier) { @carries_on(earlier) }
   }
 
-  line = @free_line() else return
+  @now += tick
+  if @now < @next_arrival { return }
+  line = free_line(@lines) else return
   @arrivals += 1
   @next_arrival = @now + arrival_interval
   taken = Line { case: Case(applicant(@arrivals), services, policy), arrived: @now }
@@ -115,15 +121,15 @@ fn Simulation.admit(edit self, services: Services, policy: Policy) {
 }
 
 // An unused line, or else the one whose case finished longest ago.
-fn Simulation.free_line(self) -> Int? {
+fn free_line(lines: [Line]) -> Int? {
   // Nobody loses their line while their case is open.
-  claim if result is some(line) and line < @lines.size { not @lines[line].case.is_open() }
+  claim if result is some(line) and line < lines.size { not lines[line].case.is_open() }
 
-  if @lines.size < line_count { return @lines.size }
+  if lines.size < line_count { return lines.size }
   List
-    .filled_by(@lines.size, line => line)
-    .filter(line => not @lines[line].case.is_open())
-    .min_by(line => @lines[line].arrived + @lines[line].case.waited)
+    .filled_by(lines.size, line => line)
+    .filter(line => not lines[line].case.is_open())
+    .min_by(line => lines[line].arrived + lines[line].case.waited)
 }
 
 fn Simulation.sample(self, services: Services) -> Sample {
