@@ -9,24 +9,15 @@ services. It runs in the browser with no server. It's written in Stet, whose pag
     stet prove          # proves the claims
     stet test           # runs the tests, some of them in Chromium
 
-## Questions for the owner
+## Who is counted
 
-The brief doesn't settle these, and each one affects what the page reports.
-
-1. **Can a form be trusted?** Today it's never wrong: a home on a hill can't flood. So about 64% of
-   applicants count as eligible from the form alone, and rules 1 and 3 would fail for one who lied.
-   The alternative is to check all three answers before any quote, and refer everyone in an outage.
-2. **Is an ineligible applicant who leaves a lost customer?** Today they cost the full amount, though
-   they couldn't have been insured. They're 7% of those lost under "Everything slow". The
-   alternative is to count them apart, at no cost.
-3. **Should people lose patience while every line is busy?** Today they're held back for free, so
-   severe trouble loses fewer customers than it would. Under the default policy, each scenario lets
-   in all 300 who are due in ten minutes. With 20-second delays, a 0% range and both costs at $150,
-   253 get in. The alternative is a queue that they can leave, or more lines.
-4. **Should "buying every lookup" follow the services through a case?** Today it uses them as they
-   are when the case finishes, so each change can misjudge up to eight cases, and the error stays in
-   the total. An outage, for one, wipes out the fees that it would already have paid. The
-   alternative is to run that policy beside the console.
+- **Forms are trusted.** One is never wrong: a home on a hill can't flood. So about 64% of
+  applicants count as eligible from the form alone.
+- **Anyone who leaves is a lost customer,** eligible or not. Otherwise it would pay to stall risky
+  applicants until they gave up.
+- **Nobody is held back.** The first applicant arrives at 0.1 s, and another exactly every two
+  seconds, however many cases are open. Every open case is on the board, which keeps its eight
+  lines, adds more while all are busy, and goes back to eight once the trouble has passed.
 
 ## Using it
 
@@ -77,8 +68,9 @@ and that a quote is allowed whenever eligibility is sure and the range is narrow
 
 **So are the totals,** as claims on `Journal` and `Simulation`:
 
-- Everyone who has arrived is either being served or booked, exactly once. A case is booked when it
-  finishes, with all of its calls, and stays booked after its record is dropped.
+- Everyone who is due has arrived, and is either on a line with an open case or booked, exactly
+  once. A case is booked when it finishes, with all of its calls, and stays booked after its record
+  is dropped.
 - The totals are the sums over those cases of every call's fee, of each quote's distance from that
   applicant's own full price, and of what a referral or a lost customer cost when the case finished.
 - The records behind "Finished cases" are the latest 200, each with its own costs.
@@ -99,7 +91,7 @@ The proofs have limits:
 
 **Only tested:** that the console picks a good move from among the allowed ones, and that the record
 shows the moves that it weighed and the one that it made. So too that a quote is the weighted
-average, that applicants arrive and are served on time, the averages and the chart, what buying
+average, that applicants are served on time, the averages and the chart, what buying
 every lookup would cost, and all that the page draws and says. Page tests read back the figures and
 the drawings, and check that each figure in "Finished cases" has a label, and room for it, on a
 phone. A generated test checks the three rules, and every lookup that was weighed, against a plain
@@ -115,7 +107,8 @@ model, while the services and the policy change in the middle of a case.
 - A quote on a range is the average of the possible prices, weighted by how likely each is.
 - Someone who is sure to be ineligible is referred, for staff to decline.
 - Every call is paid for, even if it fails or is dropped. A case enters the totals when it finishes.
-- An applicant arrives every two seconds. While all eight lines are busy, the next one is held back.
+- A newcomer takes the line that finished longest ago. While there are more than eight, a finished
+  case's line goes after five seconds, which leaves time to read how it ended.
 - "Buying every lookup" is arithmetic, done for each applicant as the case finishes. It buys nothing.
 - The page opens two minutes into a calm run. Nothing is saved between visits.
 - All the prices, fees and people are made up.

@@ -2,7 +2,7 @@
 import ./rules/case { Case }
 import ./rules/policy { Policy }
 import ./rules/services { Millis, Services, healthy, tick }
-import ./rules/simulation { Simulation }
+import ./rules/simulation { Simulation, reading_time }
 
 // The page opens part of the way into a calm run, so that there's something to compare trouble
 // with.
@@ -28,7 +28,6 @@ pub var is_following = true
 
 // How long the inspected case has been over. While following, it gives way after `reading_time`.
 var time_since_end: Millis = 0
-const reading_time: Millis = 5_000
 
 fn warmed_up() -> Simulation {
   var fresh = Simulation()

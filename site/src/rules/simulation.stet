@@ -8,11 +8,21 @@ import ./policy { Policy }
 import ./services { Millis, Services, tick }
 import ./trend { Sample, Trend, cases_per_sample, sample_interval }
 
+// The board always has this many lines, and adds more while all of them are busy.
 pub const line_count = 8
 pub const arrival_interval: Millis = 2_000
 
+// How long it takes to read how a case ended.
+pub const reading_time: Millis = 5_000
+
 // A finished case stays on its line until that's needed, so that there's time to read it.
 pub data Line { case: Case, arrived: Millis }
+
+fn Line.ended(self) -> Millis { @arrived + @case.waited }
+
+fn Line.is_read(self, now: Millis) -> Bool {
+  not @case.is_open() and now >= @ended() + reading_time
+}
 
 pub type Simulation {
   pub readonly now: Millis = 0,
@@ -20,7 +30,6 @@ pub type Simulation {
   pub readonly journal: Journal = Journal(),
   pub readonly trend: Trend = Trend {},
   arrivals: Int = 0,
-  next_arrival: Millis = 0,
 }
   claim @now >= 0 and @now % tick == 0
   // Everyone who is due has arrived, and nobody else has.
@@ -35,7 +44,8 @@ pub type Simulation {
   claim every line in @lines {
     line.case.is_open() or any entry in @journal.entries { identical(entry.case, line.case) }
   }
-  claim @lines.size <= line_count
+  // The board keeps its eight lines.
+  claim @lines.size >= min(@arrivals, 8)
 
 // The first applicant is due at 0.1 s, and another every two seconds.
 spec fn due_at(id: Int) -> Int { 100 + (id - 1) * 2_000 }
@@ -79,6 +89,7 @@ pub fn Simulation.run(edit self, time: Millis, services: Services, policy: Polic
     }
 
     @move_clock(services, policy)
+    @close_spare_lines()
     if @now % sample_interval == 0 { @trend.add(@sample(services)) }
   }
 }
@@ -104,32 +115,51 @@ fn Simulation.serve(edit self, line: Int, services: Services, policy: Policy) {
   if not case.is_open() { @journal.book(case, services, policy) }
 }
 
-// While every line is busy, the next applicant hasn't started yet, and loses no patience.
+// Moves on by a tick, and admits whoever is then due, however many cases are open.
 fn Simulation.move_clock(edit self, services: Services, policy: Policy) {
   claim every earlier: Case {
     if (old self).carries_on(earlier) { @carries_on(earlier) }
   }
 
+  // The board only grows past eight lines while all of them are busy.
+  claim if @lines.size > max(old @lines.size, 8) {
+    every line in old @lines { line.case.is_open() }
+  }
+
   @now += tick
-  if @now < @next_arrival { return }
-  line = free_line(@lines) else return
+  if @now <= @arrivals * arrival_interval { return }
   @arrivals += 1
-  @next_arrival = @now + arrival_interval
   taken = Line { case: Case(applicant(@arrivals), services, policy), arrived: @now }
   if not taken.case.is_open() { @journal.book(taken.case, services, policy) }
-  if line == @lines.size { @lines.push(taken) } else { @lines[line] = taken }
+  if line_to_reuse(@lines) is some(line) { @lines[line] = taken } else { @lines.push(taken) }
 }
 
-// An unused line, or else the one whose case finished longest ago.
-fn free_line(lines: [Line]) -> Int? {
+// The line whose case finished longest ago, unless one of the usual lines is still unused.
+fn line_to_reuse(lines: [Line]) -> Int? {
   // Nobody loses their line while their case is open.
-  claim if result is some(line) and line < lines.size { not lines[line].case.is_open() }
+  claim if result is some(line) { not lines[line].case.is_open() }
 
-  if lines.size < line_count { return lines.size }
+  if lines.size < line_count { return none }
   List
     .filled_by(lines.size, line => line)
     .filter(line => not lines[line].case.is_open())
-    .min_by(line => lines[line].arrived + lines[line].case.waited)
+    .min_by(line => lines[line].ended())
+}
+
+// The lowest go first, so that as few as possible have to move up.
+fn Simulation.close_spare_lines(edit self) {
+  claim every earlier: Case {
+    if (old self).carries_on(earlier) { @carries_on(earlier) }
+  }
+
+  // The board has more than eight lines only while each is busy, or was in the last five seconds.
+  claim @lines.size <= 8 or every line in @lines {
+    line.case.is_open() or @now < line.arrived + line.case.waited + 5_000
+  }
+
+  for line in reverse 0..@lines.size {
+    if @lines.size > line_count and @lines[line].is_read(@now) { _ = @lines.remove(line) }
+  }
 }
 
 fn Simulation.sample(self, services: Services) -> Sample {

@@ -31,18 +31,33 @@ test "everyone who arrives is booked once, or is still on a line" (
     == simulation.journal.records.sum(record => record.tally.cost())
 }
 
-test "when every line is busy, the next arrival waits for one" {
-  slow = per_lookup(_ => Service { delay: 20_000 })
-  patient = Policy { tolerance: 0, referral_cost: 150, lost_customer_cost: 150 }
-  var simulation = Simulation(), was_full = false
+test "when every line is busy, the board grows, and nobody waits to get in" {
+  var simulation = Simulation(), most_open = 0
   for _ in 0..1_200 {
-    simulation.run(tick, slow, patient)
-    if simulation.open_count() == line_count { was_full = true }
-    expect simulation.lines.size <= line_count
+    before = simulation.lines.size
+    simulation.run(tick, crawling, exacting)
+    most_open = max(most_open, simulation.open_count())
+    expect simulation.arrivals == simulation.now.ceil_div(2_000)
     expect simulation.journal.totals.applicants() + simulation.open_count() == simulation.arrivals
+    if simulation.lines.size > max(8, before) {
+      expect simulation.lines.size == before + 1
+      expect simulation.lines[..before].all(line => line.case.is_open())
+    }
   }
 
-  expect was_full and simulation.arrivals < 60
+  expect most_open > 8
+}
+
+test "a spare line stays long enough to be read, and then goes" {
+  var simulation = after(60_000, services: crawling, policy: exacting)
+  down = per_lookup(_ => Service { delay: 500, is_down: true })
+  busy = simulation.open_count()
+
+  // The outage ends every open case at 1:00.1.
+  simulation.run(5_000, down, exacting)
+  expect simulation.open_count() == 0 and simulation.lines.size >= busy > 8
+  simulation.run(tick, down, exacting)
+  expect simulation.lines.size == 8
 }
 
 test "ten minutes of severe trouble are counted in full, and then the board has eight lines again" {

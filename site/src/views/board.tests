@@ -73,3 +73,20 @@ test "in severe trouble, everyone who is due is on the board or in the totals" {
   expect tab.texts(css(".totals .figure"))[1] == "$384"
   expect tab.texts(css(".totals .detail"))[3..] == ["2 of 21 applicants", "13 of 21 applicants"]
 }
+
+test "a long board fits a phone, and goes back to eight lines once the trouble has passed" {
+  set_time_limit(120s)
+  tab = open_in_severe_trouble()
+  tab.resize(360, 800)
+  step(tab, 60)
+  lines = tab.count(css(".board ol > li"))
+  expect lines > 8 and tab.count(css(".vacant")) == 0
+  expect not tab.overflows_horizontally(css("html"))
+  for line in 1..=lines {
+    expect not tab.overflows_horizontally(css("li:nth-child({line}) .line"))
+  }
+
+  tab.click("All healthy")
+  step(tab, 10)
+  expect tab.count(css(".board ol > li")) == 8
+}
