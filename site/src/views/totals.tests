@@ -1,4 +1,4 @@
-import test_tabs { css }
+import test_tabs { BrowserTab, css }
 import ../helpers { open_after_trouble, open_at_start, step }
 
 with test_tabs
@@ -38,4 +38,53 @@ test "starting over clears the totals, and keeps the settings" {
   tab.click("Start over")
   expect tab.texts(css(".totals .figure")) == ["$0.00", "$0", "$0", "$0", "$0"]
   expect tab.texts(css(".health")) == ["Slow", "Down", "Slow"]
+}
+
+fn against(tab: BrowserTab) -> Text { tab.texts(css(".overall .detail"))[0] }
+
+fn finished(tab: BrowserTab) -> List<Text> { tab.texts(css(".ledger tbody tr > :first-child")) }
+
+test "buying every lookup still owes the fees that it paid before an outage" {
+  tab = open_at_start()
+  step(tab, 2)
+  tab.click("Building details online")
+  step(tab, 1)
+  expect finished(tab) == ["1"] and against(tab) == "against $106.00 for buying every lookup"
+}
+
+test "buying every lookup doesn't mind an outage once that service has answered" {
+  tab = open_at_start()
+  step(tab, 2)
+  tab.click("Past claims online")
+  step(tab, 1)
+
+  // No. 1 costs $26. No. 2 arrives during the outage, and costs $80.
+  expect finished(tab) == ["2", "1"] and against(tab) == "against $53.00 for buying every lookup"
+}
+
+test "buying every lookup refers whoever arrives during an outage, however soon it ends" {
+  tab = open_at_start()
+  tab.click("Building outage")
+  step(tab, 1)
+  tab.click("All healthy")
+  step(tab, 3)
+  expect finished(tab) == ["1"] and against(tab) == "against $80.00 for buying every lookup"
+}
+
+test "buying every lookup is corrected for someone the console has finished with" {
+  set_time_limit(120s)
+  tab = open_at_start()
+  tab.click("Everything slow")
+  step(tab, 19)
+  expect finished(tab).size == 5 and finished(tab).has("6")
+  expect against(tab) == "against $62.00 for buying every lookup"
+
+  // It's still waiting for no. 6's past claims. Nothing happens to her until the clock runs.
+  tab.click("Past claims online")
+  expect against(tab) == "against $62.00 for buying every lookup"
+  step(tab, 1)
+
+  // Nos. 1, 2, 3 and 5 cost $26, no. 4 costs $206, and the rest cost $106.
+  expect finished(tab) == ["10", "9", "7", "6", "5", "4", "3", "2", "1"]
+  expect against(tab) == "against $81.56 for buying every lookup"
 }
