@@ -19,6 +19,25 @@ services. It runs in the browser with no server. It's written in Stet, whose pag
   seconds, however many cases are open. Every open case is on the board, which keeps its eight
   lines, adds more while all are busy, and goes back to eight once the trouble has passed.
 
+## Buying every lookup
+
+The console is compared with the obvious policy, which lives through the same trouble for each
+applicant. It buys nothing that the console pays for or learns from.
+
+- If any service is off when they arrive, it refers them at once, with no fees.
+- Otherwise it buys all three lookups, and buys one again after each failure. Its calls last and
+  fail just as the console's would, through every change to a service.
+- If a service whose answer it still lacks goes off, it refers them then, and the fees already paid
+  count. An outage after that service has answered changes nothing.
+- The customer leaves when the wait outlasts their patience. With all three answers in, it quotes
+  the full price, or refers someone who is ineligible.
+
+The figure covers exactly the console's finished cases, with referrals and lost customers at the
+costs in force when the console finished each. Where the console finishes first, the rest of the
+wait is counted as if the services will stay as they are, and corrected as the clock runs if they
+change. Points already on the chart stay as they were. Once an applicant has been in for over 45
+seconds, no later change alters what buying every lookup cost for them.
+
 ## Using it
 
 - **Make trouble** with a scenario, or set each service's delay and failure rate, or switch it off.
@@ -109,7 +128,8 @@ model, while the services and the policy change in the middle of a case.
 - Every call is paid for, even if it fails or is dropped. A case enters the totals when it finishes.
 - A newcomer takes the line that finished longest ago. While there are more than eight, a finished
   case's line goes after five seconds, which leaves time to read how it ended.
-- "Buying every lookup" is arithmetic, done for each applicant as the case finishes. It buys nothing.
+- A change to a service takes effect at the clock's next tick, 0.1 s later. A customer whose patience
+  runs out on that tick is lost, both by the console and by "buying every lookup".
 - The page opens two minutes into a calm run. Nothing is saved between visits.
 - All the prices, fees and people are made up.
 

@@ -21,6 +21,14 @@ test "the guide gives the rate card, and closes by its button or by Escape" {
   expect tab.count(role(:dialog)) == 0
 }
 
+test "the guide says who is counted, and what the console is compared with" {
+  tab = open_tab("/")
+  tab.click("How it works")
+  guide = tab.texts(css("dialog p")).join(" ")
+  expect guide.contains("Nobody is held back")
+  expect guide.contains("goes off before it has answered, they're referred then, and the fees")
+}
+
 test "keys step, pause and pick a scenario" {
   tab = open_at_start()
   tab.press("s")

@@ -65,6 +65,18 @@ pub fn Tally.add(edit self, other: Tally) {
   @lost_business += other.lost_business
 }
 
+pub fn Tally.subtract(edit self, other: Tally) {
+  @quoted -= other.quoted
+  @referred -= other.referred
+  @left -= other.left
+  @calls -= other.calls
+  @fees -= other.fees
+  @overcharged -= other.overcharged
+  @undercharged -= other.undercharged
+  @staff_cost -= other.staff_cost
+  @lost_business -= other.lost_business
+}
+
 pub fn referral(policy: Policy) -> Tally { Tally { referred: 1, staff_cost: policy.referral_cost } }
 
 pub fn lost_customer(policy: Policy) -> Tally {

@@ -39,7 +39,7 @@ test "an overcharge and an undercharge add up, and don't cancel out" {
   expect total.cost() == 96 and total.average_cost() == 48.0
 }
 
-test "every figure is added" {
+test "every figure is added, and subtracted" {
   one = Tally {
     quoted: 1,
     referred: 2,
@@ -57,6 +57,8 @@ test "every figure is added" {
   expect total == one
   total.add(one)
   expect total.applicants() == 12 and total.calls == 8 and total.cost() == 70
+  total.subtract(one)
+  expect total == one
 }
 
 expect Tally {}.average_cost() == 0.0

@@ -3,11 +3,12 @@ import ./books { Entry, Tally, quote_error, tally_of }
 import ./case { Case }
 import ./policy { Policy }
 import ./services { Services }
-import ./yardstick { yardstick }
+import ./shadow { Shadow }
+import ./yardstick { Yardstick }
 
 pub const records_kept = 200
 
-pub data Record { case: Case, tally: Tally, yardstick: Tally }
+pub data Record { case: Case, tally: Tally, yardstick: Yardstick }
 
 pub type Journal {
   pub readonly records: List<Record> = [],
@@ -33,7 +34,7 @@ spec fn Record.is_of(self, entry: Entry) -> Bool {
 
 pub fn Journal.new() -> Journal { Journal {} }
 
-pub fn Journal.book(edit self, case: Case, services: Services, policy: Policy) {
+pub fn Journal.book(edit self, case: Case, shadow: Shadow, services: Services, policy: Policy) {
   proved require not case.is_open()
   claim identical(@entries, old @entries + [Entry { case, policy }])
 
@@ -44,12 +45,25 @@ pub fn Journal.book(edit self, case: Case, services: Services, policy: Policy) {
   record = Record {
     case,
     tally: tally_of(case, policy),
-    yardstick: yardstick(case.applicant, services, policy),
+    yardstick: Yardstick(shadow, services, policy),
   }
 
   @entries = proof_only(@entries + [Entry { case, policy }])
   @totals.add(record.tally)
-  @yardstick.add(record.yardstick)
+  @yardstick.add(record.yardstick.tally)
   @records.push(record)
   if @records.size > records_kept { _ = @records.remove(0) }
+}
+
+// Moves on by one tick wherever buying every lookup is still waiting. A record is kept for minutes,
+// so that's over long before it's dropped.
+pub fn Journal.advance(edit self, services: Services) {
+  claim identical(@entries, old @entries)
+
+  for edit record in @records {
+    if not record.yardstick.shadow.is_open() { continue }
+    @yardstick.subtract(record.yardstick.tally)
+    record.yardstick.advance(services)
+    @yardstick.add(record.yardstick.tally)
+  }
 }

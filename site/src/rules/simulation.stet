@@ -6,6 +6,7 @@ import ./journal { Journal }
 import ./lookups { per_lookup }
 import ./policy { Policy }
 import ./services { Millis, Services, tick }
+import ./shadow { Shadow }
 import ./trend { Sample, Trend, cases_per_sample, sample_interval }
 
 // The board always has this many lines, and adds more while all of them are busy.
@@ -15,8 +16,9 @@ pub const arrival_interval: Millis = 2_000
 // How long it takes to read how a case ended.
 pub const reading_time: Millis = 5_000
 
-// A finished case stays on its line until that's needed, so that there's time to read it.
-pub data Line { case: Case, arrived: Millis }
+// A finished case stays on its line until that's needed, so that there's time to read it. Its
+// shadow goes on in the journal.
+pub data Line { case: Case, shadow: Shadow, arrived: Millis }
 
 fn Line.ended(self) -> Millis { @arrived + @case.waited }
 
@@ -82,6 +84,7 @@ pub fn Simulation.run(edit self, time: Millis, services: Services, policy: Polic
   for _ in 0..time / tick {
     invariant every earlier in old @lines { @carries_on(earlier.case) }
 
+    @journal.advance(services)
     for line in 0..@lines.size {
       invariant every earlier in old @lines { @carries_on(earlier.case) }
 
@@ -109,10 +112,11 @@ fn Simulation.serve(edit self, line: Int, services: Services, policy: Policy) {
     if (old self).carries_on(earlier) { @carries_on(earlier) }
   }
 
-  edit case = @lines[line].case
-  if not case.is_open() { return }
-  case.advance(services, policy)
-  if not case.is_open() { @journal.book(case, services, policy) }
+  edit served = @lines[line]
+  if not served.case.is_open() { return }
+  served.case.advance(services, policy)
+  served.shadow.advance(services)
+  if not served.case.is_open() { @journal.book(served.case, served.shadow, services, policy) }
 }
 
 // Moves on by a tick, and admits whoever is then due, however many cases are open.
@@ -129,8 +133,14 @@ fn Simulation.move_clock(edit self, services: Services, policy: Policy) {
   @now += tick
   if @now <= @arrivals * arrival_interval { return }
   @arrivals += 1
-  taken = Line { case: Case(applicant(@arrivals), services, policy), arrived: @now }
-  if not taken.case.is_open() { @journal.book(taken.case, services, policy) }
+  newcomer = applicant(@arrivals)
+  taken = Line {
+    case: Case(newcomer, services, policy),
+    shadow: Shadow(newcomer, services),
+    arrived: @now,
+  }
+
+  if not taken.case.is_open() { @journal.book(taken.case, taken.shadow, services, policy) }
   if line_to_reuse(@lines) is some(line) { @lines[line] = taken } else { @lines.push(taken) }
 }
 
@@ -167,7 +177,7 @@ fn Simulation.sample(self, services: Services) -> Sample {
   var sample = Sample { at: @now, recent: Tally {}, yardstick: Tally {}, health }
   for record in @journal.records[max(0, @journal.records.size - cases_per_sample)..] {
     sample.recent.add(record.tally)
-    sample.yardstick.add(record.yardstick)
+    sample.yardstick.add(record.yardstick.tally)
   }
 
   sample

@@ -95,7 +95,7 @@ test "a sample covers the latest twenty cases" {
   sample = simulation.trend.samples.last() else panic("there are samples")
   expect sample.at == 100_000 and sample.recent.applicants() == 20
   expect sample.recent.cost() == latest.sum(record => record.tally.cost())
-  expect sample.yardstick.cost() == latest.sum(record => record.yardstick.cost())
+  expect sample.yardstick.cost() == latest.sum(record => record.yardstick.tally.cost())
 }
 
 // The plain model below works out "buying every lookup" from scratch, one lookup at a time, from

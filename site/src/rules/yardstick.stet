@@ -1,38 +1,31 @@
-// What an applicant would have cost under the obvious policy, which is to buy all three lookups and
-// wait for them. It's only arithmetic for comparison, and buys nothing.
-import ./applicants { Applicant }
-import ./books { Tally, lost_customer, referral }
-import ./lookups { Lookup }
+// What buying every lookup costs for an applicant whose case the console has finished.
+import ./books { Tally }
 import ./policy { Policy }
-import ./rating { is_eligible }
-import ./services { Millis, Service, Services, luck_of }
+import ./services { Services }
+import ./shadow { Shadow }
 
-data Pursuit { lookup: Lookup, calls: Int, wait: Millis }
+// `policy` is the one that was in force when the console finished. The shadow may still be waiting,
+// and then `tally` counts the rest of its wait as if the services will stay as `assumed`.
+pub type Yardstick {
+  pub readonly shadow: Shadow,
+  pub readonly policy: Policy,
+  pub readonly assumed: Services,
+  pub readonly tally: Tally,
+}
+  claim @tally.quoted + @tally.referred + @tally.left == 1
 
-// It has the same luck with each call as the console does. If a service is down, it refers at once.
-pub fn yardstick(applicant: Applicant, services: Services, policy: Policy) -> Tally {
-  if Lookup.all.any(lookup => services.get(lookup).is_down) { return referral(policy) }
-
-  pursuits = Lookup.all.map(lookup => pursue(applicant, lookup, services.get(lookup)))
-  ending = if pursuits.any(it => it.wait > applicant.patience) {
-    lost_customer(policy)
-  } else if is_eligible(applicant.truth) {
-    Tally { quoted: 1 }
-  } else {
-    referral(policy)
-  }
-
-  calls = pursuits.sum(it => it.calls)
-  Tally { ..ending, calls, fees: pursuits.sum(it => it.calls * it.lookup.fee) }
+pub fn Yardstick.new(shadow: Shadow, services: Services, policy: Policy) -> Yardstick {
+  Yardstick { shadow, policy, assumed: services, tally: shadow.final_tally(services, policy) }
 }
 
-// Asks again after each failure, until there's an answer or the customer has gone.
-fn pursue(applicant: Applicant, lookup: Lookup, service: Service) -> Pursuit {
-  var pursuit = Pursuit { lookup, calls: 0, wait: 0 }
-  loop {
-    luck = luck_of(applicant.id, lookup, pursuit.calls)
-    pursuit.calls += 1
-    pursuit.wait += service.delay * luck.percent_of_delay / 100
-    if luck.roll >= service.failure_percent or pursuit.wait > applicant.patience { return pursuit }
-  }
+// Moves the shadow on by one tick, and corrects the tally if the services have changed.
+pub fn Yardstick.advance(edit self, services: Services) {
+  claim @policy == old @policy
+  claim if not old @shadow.is_open() { identical(self, old self) }
+
+  if not @shadow.is_open() { return }
+  @shadow.advance(services)
+  if services == @assumed { return }
+  @assumed = services
+  @tally = @shadow.final_tally(services, @policy)
 }

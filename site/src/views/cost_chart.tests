@@ -20,8 +20,8 @@ test "the readout shares each expense among the finished cases" {
   tab = open_after_trouble()
   expect tab.texts(css(".caption")) == ["Per applicant, over the latest 20 cases at 0:20"]
 
-  // These are $156, $25, $160, $180 and $658, each divided by 8.
-  expect tab.texts(css(".readout b")) == ["$19.50", "$3.13", "$20.00", "$22.50", "$82.25"]
+  // These are $156, $25, $160, $180 and $762, each divided by 8.
+  expect tab.texts(css(".readout b")) == ["$19.50", "$3.13", "$20.00", "$22.50", "$95.25"]
 }
 
 test "the layers are stacked in order, and the yardstick is drawn to the same scale" {
@@ -37,7 +37,7 @@ test "the layers are stacked in order, and the yardstick is drawn to the same sc
     expect outline.filter(it => it.starts_with("6.7,")) == [edges[i + 1], edges[i]]
   }
 
-  expect corners(tab.attribute(css("polyline"), "points")).last() == "6.7,17.8"
+  expect corners(tab.attribute(css("polyline"), "points")).last() == "6.7,4.8"
 }
 
 test "each service's strip shows its own troubles" {

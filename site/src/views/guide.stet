@@ -69,8 +69,26 @@ view Deciding() {
     "if it fails. Mispricing is the gap between a quote and the full price, in either direction."
   </p>
   <p>
-    "“Buying every lookup” is what the same applicants would have cost with all three lookups "
-    "bought at once and waited for, or a referral whenever a service is down."
+    "Nobody is held back. An applicant arrives every two seconds, however many cases are open. "
+    "Anyone who leaves is a lost customer, eligible or not."
+  </p>
+  <h3>"Buying every lookup"</h3>
+  <p>
+    "This is what the same applicants would have cost if all three lookups were bought for each. "
+    "Those calls last and fail just as the console's would, through every change that you make, "
+    "and one that fails is bought again. The console neither pays for them nor learns from them."
+  </p>
+  <p>
+    "Someone who arrives while any service is off is referred at once, with no fees. If a service "
+    "goes off before it has answered, they're referred then, and the fees still count. Otherwise "
+    "they leave when the wait outlasts their patience. With all three answers in, they're quoted "
+    "the full price, or referred if they're ineligible."
+  </p>
+  <p>
+    "The figure covers the console's finished cases, at the costs in force when the console "
+    "finished each. Where the console finishes first, the rest of the wait is counted as if the "
+    "services will stay as they are, and corrected as the clock runs if they don't. Points that "
+    "are already on the chart stay as they were."
   </p>
 }
 

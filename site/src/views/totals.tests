@@ -15,11 +15,11 @@ test "the totals add up the finished cases" {
   expect tab.texts(css(".totals dt"))
     == ["Cost per applicant", "Lookups", "Mispricing", "Referrals", "Lost customers"]
 
-  // The console spent $521 on the eight. Buying everything costs $26 for each of the three who
-  // finished before the outage, $180 for losing Chen, and $80 for each of the other five.
+  // The console spent $521 on the eight. Buying everything costs $26 each for Bea and Amir, $206
+  // for Chen, $80 for Grace, who arrived during the outage, and $106 for the four that it cut off.
   expect tab.texts(css(".totals .figure")) == ["$65.13", "$156", "$25", "$160", "$180"]
   expect tab.texts(css(".totals .detail")) == [
-    "against $82.25 for buying every lookup",
+    "against $95.25 for buying every lookup",
     "18 bought for 8 applicants",
     "$25 too high, $0 too low",
     "2 of 8 applicants",
