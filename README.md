@@ -92,6 +92,10 @@ and that a quote is allowed whenever eligibility is sure and the range is narrow
   is dropped.
 - The totals are the sums over those cases of every call's fee, of each quote's distance from that
   applicant's own full price, and of what a referral or a lost customer cost when the case finished.
+- The total for buying every lookup has one cost for each of those cases, as last corrected, and
+  nothing else. What that cost is, and when it's corrected, are only tested.
+- Anyone who has been in for over 45 seconds is booked, and no later change alters what buying every
+  lookup cost for them.
 - The records behind "Finished cases" are the latest 200, each with its own costs.
 
 The proofs have limits:
@@ -111,10 +115,11 @@ The proofs have limits:
 **Only tested:** that the console picks a good move from among the allowed ones, and that the record
 shows the moves that it weighed and the one that it made. So too that a quote is the weighted
 average, that applicants are served on time, the averages and the chart, what buying
-every lookup would cost, and all that the page draws and says. Page tests read back the figures and
+every lookup costs for each applicant, and all that the page draws and says. Page tests read back the figures and
 the drawings, and check that each figure in "Finished cases" has a label, and room for it, on a
 phone. A generated test checks the three rules, and every lookup that was weighed, against a plain
-model, while the services and the policy change in the middle of a case.
+model, while the services and the policy change in the middle of a case. Another checks buying every
+lookup, in the total and on the chart, against a plain model through twenty such changes.
 
 ## Choices where the brief was silent
 

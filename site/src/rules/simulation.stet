@@ -46,11 +46,40 @@ pub type Simulation {
   claim every line in @lines {
     line.case.is_open() or any entry in @journal.entries { identical(entry.case, line.case) }
   }
+  // No case or shadow falls behind the clock.
+  claim every line in @lines { line.keeps_up_with(@now) }
+  claim every record in @journal.records { keeps_up_with(record.yardstick.shadow, @now) }
+  // So anyone who has been in for over 45 seconds is booked.
+  claim every line in @lines {
+    if line.case.is_open() { @now <= due_at(line.case.applicant.id) + 45_000 }
+  }
   // The board keeps its eight lines.
   claim @lines.size >= min(@arrivals, 8)
 
 // The first applicant is due at 0.1 s, and another every two seconds.
 spec fn due_at(id: Int) -> Int { 100 + (id - 1) * 2_000 }
+
+spec fn keeps_up_with(shadow: Shadow, time: Int) -> Bool {
+  not shadow.is_open() or due_at(shadow.applicant.id) + shadow.waited >= time
+}
+
+// An open case has waited for at least as long as its applicant has been in, and so has its shadow.
+spec fn Line.keeps_up_with(self, time: Int) -> Bool {
+  not @case.is_open()
+    or (due_at(@case.applicant.id) + @case.waited >= time
+      and @shadow.applicant == @case.applicant
+      and keeps_up_with(@shadow, time))
+}
+
+// For anyone who had been in for over 45 seconds, buying every lookup still costs what it did.
+spec fn Simulation.keeps_settled_costs_of(self, earlier: Simulation) -> Bool {
+  @journal.entries.size >= earlier.journal.entries.size
+    and every i, entry in earlier.journal.entries {
+      if earlier.now > due_at(entry.case.applicant.id) + 45_000 {
+        identical(@journal.yardstick_at(i), earlier.journal.yardstick_at(i))
+      }
+    }
+}
 
 // What was booked stays booked, and the cases since then are booked under this policy.
 spec fn Simulation.adds_to_books_of(self, earlier: Simulation, policy: Policy) -> Bool {
@@ -71,6 +100,7 @@ pub fn Simulation.new() -> Simulation { Simulation {} }
 pub fn Simulation.run(edit self, time: Millis, services: Services, policy: Policy) {
   claim @adds_to_books_of(old self, policy)
   claim every line in old @lines { @carries_on(line.case) }
+  claim @keeps_settled_costs_of(old self)
 
   // A case keeps the rules for whatever settings it's given, so those have to be the analyst's.
   claim before Case.new(_, its_services, its_policy) {
@@ -81,12 +111,26 @@ pub fn Simulation.run(edit self, time: Millis, services: Services, policy: Polic
     its_services == services and its_policy == policy
   }
 
+  // "Buying every lookup" lives through the same services.
+  claim before Shadow.new(_, its_services) { its_services == services }
+  claim before Journal.advance(_, its_services) { its_services == services }
+  claim before Journal.book(_, _, _, its_services, _) { its_services == services }
+  claim before Shadow.advance(_, its_services) { its_services == services }
+
   for _ in 0..time / tick {
     invariant every earlier in old @lines { @carries_on(earlier.case) }
+    invariant @adds_to_books_of(old self, policy)
+    invariant @now >= old @now and @keeps_settled_costs_of(old self)
 
     @journal.advance(services)
     for line in 0..@lines.size {
       invariant every earlier in old @lines { @carries_on(earlier.case) }
+      invariant @adds_to_books_of(old self, policy)
+      invariant @now >= old @now and @keeps_settled_costs_of(old self)
+      invariant every served in @lines[..line] { served.keeps_up_with(@now + tick) }
+      invariant every record in @journal.records {
+        keeps_up_with(record.yardstick.shadow, @now + tick)
+      }
 
       @serve(line, services, policy)
     }
@@ -121,6 +165,11 @@ fn Simulation.serve(edit self, line: Int, services: Services, policy: Policy) {
 
 // Moves on by a tick, and admits whoever is then due, however many cases are open.
 fn Simulation.move_clock(edit self, services: Services, policy: Policy) {
+  proved require every line in @lines { line.keeps_up_with(@now + tick) }
+  proved require every record in @journal.records {
+    keeps_up_with(record.yardstick.shadow, @now + tick)
+  }
+
   claim every earlier: Case {
     if (old self).carries_on(earlier) { @carries_on(earlier) }
   }
