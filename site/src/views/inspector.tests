@@ -59,3 +59,17 @@ test "starting over lets go of a case from the old run" {
   wait(1s)
   expect tab.texts(name) == ["Amir Haddad"]
 }
+
+test "a lookup that's skipped in an outage says so, even once the service is back" {
+  tab = open_at_start()
+  tab.click("Building outage")
+  step(tab, 3)
+  pick(tab, "Amir Haddad")
+  expect tab.texts(css(".answers small"))[1] == "Not bought: the service is down"
+
+  tab.click("Building details online")
+  step(tab, 1)
+  expect tab.texts(css(".answers small"))[1] == "Not bought: the service is down"
+  expect tab.attribute(css("li:first-child .line .is-unavailable"), "aria-label")
+    == "Building details. Not bought: the service is down"
+}
