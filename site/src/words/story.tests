@@ -1,8 +1,8 @@
 import ../rules/applicants { Applicant, applicant }
 import ../rules/helpers { by_the_river, finished, flood_service }
-import ../rules/lookups { Grade, Risk, per_lookup }
+import ../rules/lookups { Grade, PerLookup, Risk, per_lookup }
 import ../rules/policy { Policy }
-import ../rules/services { Service, healthy }
+import ../rules/services { Delay, Service, Services, healthy }
 
 const flood_down = flood_service(Service { delay: 500, is_down: true })
 
@@ -88,4 +88,72 @@ test "the reason for not buying a lookup keeps up with its service, while others
   for _ in 0..5 { case.advance(slow, Policy {}) }
   expect case.is_open()
   expect lookup_news(case, :building).text == "Held back for now"
+}
+
+// Whether the reason for not buying each lookup is true of these services.
+fn blames_rightly(case: Case, services: Services) -> Bool {
+  Lookup.all.filter(lookup => case.calls.all(call => call.lookup != lookup)).all(lookup => {
+    (service, text) = (services.get(lookup), lookup_news(case, lookup).text)
+    is_too_slow = case.waited + service.delay * 6 / 10 >= 45_000
+    match text {
+      // These two hold whatever the service is doing.
+      "Known from the form" | "Not bought: no answer would change the price" => true
+      "Not bought: the service is down" => service.is_down
+      "Not bought: the service can't answer in time" => not service.is_down and is_too_slow
+      else => not service.is_down and not is_too_slow
+    }
+  })
+}
+
+test "the reason for not buying a lookup is true at every tick, up to the one that ends the case" (
+  id: u16,
+  delays: PerLookup<Delay>,
+  is_down_first: Bool,
+  policy: Policy,
+  ticks_before_end: u8,
+) {
+  switched = each(Lookup.all)
+  up = per_lookup(lookup => Service { delay: delays.get(lookup) })
+  down = up.replacing(switched, Service { ..up.get(switched), is_down: true })
+  (first, then) = if is_down_first { (down, up) } else { (up, down) }
+  var case = Case(applicant(id), first, policy), undisturbed = copy case
+  while undisturbed.is_open() { undisturbed.advance(first, policy) }
+
+  expect blames_rightly(case, first)
+  while case.is_open() {
+    is_switched = case.waited >= undisturbed.waited - 100 * (1 + Int(ticks_before_end) % 10)
+    services = if is_switched { then } else { first }
+    case.advance(services, policy)
+    expect blames_rightly(case, services)
+  }
+}
+
+test "a customer who leaves just after a switch keeps the reason that held as they left" {
+  slow = per_lookup(_ => Service { delay: 9_000 })
+  outage = slow.replacing(:building, Service { delay: 9_000, is_down: true })
+  (first, then, reason) = each(
+    (slow, outage, "Not bought: the service is down"),
+    (outage, slow, "Held back until the customer left"),
+  )
+  var case = Case(Applicant(9, applicant(9).form, applicant(9).truth, 3_100), first, Policy {})
+  for _ in 0..31 { case.advance(first, Policy {}) }
+  case.advance(then, Policy {})
+  expect case.stage == :left and lookup_news(case, :building).text == reason
+  case.advance(first, Policy {})
+  expect lookup_news(case, :building).text == reason
+}
+
+test "a service that's up but too slow is told apart from one that's down" {
+  form = Form { value: 500, setting: :riverside, era: :modern, history: :renewing }
+  slow = flood_service(Service { delay: 25_000 }).replacing(:building, Service { delay: 30_000 })
+  policy = Policy { referral_cost: 150, lost_customer_cost: 150 }
+  var case =
+    Case(Applicant(3, form, Risk { flood: 1, building: 0, claims: 0 }, 45_000), slow, policy)
+  for _ in 0..270 { case.advance(slow, policy) }
+  expect lookup_news(case, :building).text == "Not bought: the service can't answer in time"
+
+  case.advance(slow.replacing(:building, Service { delay: 30_000, is_down: true }), policy)
+  expect lookup_news(case, :building).text == "Not bought: the service is down"
+  case.advance(slow, policy)
+  expect lookup_news(case, :building).text == "Not bought: the service can't answer in time"
 }
