@@ -44,6 +44,8 @@ seconds, no later change alters what buying every lookup cost for them.
 - **Watch the applicants.** Each bar is the range of prices that are still possible. The diamond is
   the price that full information would give, which you can see and the console can't.
 - **Pick one** to see their range narrow over time, and the moves that the console weighed.
+  A lookup that wasn't bought says why, such as that its service is down, or is up but can't answer
+  in time. A finished case keeps the reason that held when it finished.
 - **Change the policy:** how wide a range may be quoted on, and what a referral or a lost customer
   costs. Start over sends the same applicants again, so that two policies can be compared.
 - **Read the cost** in the totals, the chart and the list of finished cases. Point at the chart, or
@@ -78,7 +80,8 @@ and that a quote is allowed whenever eligibility is sure and the range is narrow
 - Calls and decisions stay on record. A lookup is bought again only after it has failed, and never
   while it's under way or once it has answered.
 - Twice a second, an open case's latest decision is brought up to date with which services can
-  answer and how wide a range may be. The page explains the case from that decision.
+  answer and how wide a range may be. A case also keeps the settings of its latest tick, so a
+  finished one keeps those that it finished under. The page explains the case from these.
 - A service counts as able to answer exactly when it's up, and either it's working on a call, or 60%
   of its delay would pass before the case is 45 seconds old.
 - The moves that are weighed always include a referral, any quote that's allowed, and asking for

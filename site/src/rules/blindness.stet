@@ -49,8 +49,8 @@ pub fn advances_blind(a: Case, b: Case, services: Services, policy: Policy) -> P
 
   // Both hear the same replies, and so are in the same situation when they decide.
   if a.is_open() {
-    var heard_a = Case { ..a, waited: a.waited + tick }
-    var heard_b = Case { ..b, waited: b.waited + tick }
+    var heard_a = Case { ..a, waited: a.waited + tick, services, policy }
+    var heard_b = Case { ..b, waited: b.waited + tick, services, policy }
     (news_a, news_b) = (heard_a.hear_replies(services), heard_b.hear_replies(services))
     prove every i in 0..a.calls.size { identical(heard_a.calls[i], heard_b.calls[i]) }
     prove identical(heard_a.calls, heard_b.calls)
@@ -61,7 +61,7 @@ pub fn advances_blind(a: Case, b: Case, services: Services, policy: Policy) -> P
     }
 
     prove heard_a.known == heard_b.known
-    prove identical(heard_a.situation(services, policy), heard_b.situation(services, policy))
+    prove identical(heard_a.situation(), heard_b.situation())
   }
 
   prove first.known == second.known

@@ -36,6 +36,10 @@ pub type Case {
   pub readonly stage: Stage = :open,
   pub readonly calls: List<Call> = [],
   pub readonly decisions: List<Decision> = [],
+
+  // The settings at its latest tick. A finished case keeps those that it finished under.
+  pub readonly services: Services,
+  pub readonly policy: Policy,
 }
   // The truth is never ruled out, now or at any earlier decision.
   claim is_true_of(@known, @applicant)
@@ -149,6 +153,7 @@ spec fn Case.is_fairly_priced(self, policy: Policy) -> Bool {
 
 pub fn Case.new(applicant: Applicant, services: Services, policy: Policy) -> Case {
   claim result.applicant == applicant and result.waited == 0
+  claim result.services == services and result.policy == policy
   claim result.is_newly_judged(0, 0, services, policy)
   claim result.is_fairly_priced(policy)
 
@@ -156,8 +161,8 @@ pub fn Case.new(applicant: Applicant, services: Services, policy: Policy) -> Cas
   claim never uses applicants.applicant
   claim never uses luck_of except [buy]
 
-  var case = Case { applicant, known: applicant.form.knowledge() }
-  case.decide(services, policy, has_news: true)
+  var case = Case { applicant, known: applicant.form.knowledge(), services, policy }
+  case.decide(has_news: true)
   case
 }
 
@@ -165,6 +170,13 @@ pub fn Case.is_open(self) -> Bool { @stage == :open }
 
 pub fn Case.latest_decision(self) -> read Decision {
   @decisions.last() else panic("a case opens with a decision")
+}
+
+// How things stand now, or stood when the case finished, which may be since its latest decision.
+pub fn Case.position(self) -> Position {
+  claim @stands_at(result, @calls, @services, @policy)
+
+  @situation().position()
 }
 
 // What full information would have given. The page reveals it, but no decision may use it.
@@ -186,6 +198,7 @@ pub fn Case.full_price(self) -> Dollars? {
 pub fn Case.advance(edit self, services: Services, policy: Policy) {
   claim if not old @is_open() { identical(self, old self) }
   claim if old @is_open() { @waited == old @waited + tick }
+  claim if old @is_open() { @services == services and @policy == policy }
 
   // Each reply is the service's own, and none is heard once the customer has gone.
   claim every i, call in old @calls {
@@ -201,8 +214,9 @@ pub fn Case.advance(edit self, services: Services, policy: Policy) {
     if services.get(lookup).is_down { @known.spans.get(lookup) == old @known.spans.get(lookup) }
   }
 
-  // The page explains an open case by its latest decision. Twice a second, that's brought up to
-  // date with the services and the tolerance, even if the console only goes on waiting.
+  // The page says what an open case is waiting for by its latest decision. Twice a second, that's
+  // brought up to date with the services and the tolerance, even if the console only goes on
+  // waiting.
   claim if @is_open() and @waited % 500 == 0 {
     @decisions.last() is some(latest)
       and @stands_at(latest.position, @calls[..old @calls.size], services, policy)
@@ -214,6 +228,8 @@ pub fn Case.advance(edit self, services: Services, policy: Policy) {
   claim never uses luck_of except [buy]
 
   if not @is_open() { return }
+  @services = services
+  @policy = policy
   @waited += tick
   if @waited > @applicant.patience {
     @stage = :left
@@ -221,13 +237,14 @@ pub fn Case.advance(edit self, services: Services, policy: Policy) {
   }
 
   has_news = @hear_replies(services)
-  if has_news or @waited % review_interval == 0 { @decide(services, policy, has_news: has_news) }
+  if has_news or @waited % review_interval == 0 { @decide(has_news: has_news) }
 }
 
 // Returns whether any call ended.
 fn Case.hear_replies(edit self, services: Services) -> Bool {
   proved require @is_open()
   claim @is_open() and @waited == old @waited and @follows_from(old self)
+  claim @services == old @services and @policy == old @policy
   claim @calls.size == old @calls.size and @decisions.size == old @decisions.size
   claim every i, call in old @calls { is_a_tick_later(call, @calls[i], services) }
   claim result == any i in 0..@calls.size { @calls[i].reply != (old @calls)[i].reply }
@@ -246,19 +263,19 @@ fn Case.hear_replies(edit self, services: Services) -> Bool {
   has_news
 }
 
-fn Case.situation(self, services: Services, policy: Policy) -> Situation {
+fn Case.situation(self) -> Situation {
   progress = per_lookup(lookup => @pending_call(lookup)?.request.progress)
-  Situation { known: @known, waited: @waited, progress, services, policy }
+  Situation { known: @known, waited: @waited, progress, services: @services, policy: @policy }
 }
 
 pub fn Case.pending_call(self, lookup: Lookup) -> read Call? {
   @calls.first_where(call => call.lookup == lookup and call.reply == :pending)
 }
 
-fn Case.decide(edit self, services: Services, policy: Policy, has_news: Bool = false) {
+fn Case.decide(edit self, has_news: Bool = false) {
   proved require @is_open()
 
-  situation = @situation(services, policy)
+  situation = @situation()
   (position, choices) = (situation.position(), situation.choices())
   move = choices[0].move
   match move {

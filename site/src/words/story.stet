@@ -95,10 +95,12 @@ pub fn lookup_news(case: Case, lookup: Lookup) -> LookupNews {
 }
 
 fn unbought_news(case: Case, lookup: Lookup) -> LookupNews {
-  (state, text): (LookupState, Str) = match case.latest_decision().position.relevance(lookup) {
+  (state, text): (LookupState, Str) = match case.position().relevance(lookup) {
     :known => (:given, "Known from the form")
     :same_price => (:skipped, "Not bought: no answer would change the price")
     :same_outcome => (:skipped, "Not bought: no use without another answer")
+    :out_of_reach if case.services.get(lookup).is_down =>
+      (:unavailable, "Not bought: the service is down")
     :out_of_reach => (:unavailable, "Not bought: the service can't answer in time")
     :useful if case.is_open() => (:skipped, "Held back for now")
     :useful if case.stage == :left => (:skipped, "Held back until the customer left")

@@ -55,7 +55,7 @@ test "a lookup that isn't bought says why" {
 
   stuck =
     finished(living(Form { ..suburban, setting: :valley, era: :modern }), services: flood_down)
-  expect lookup_news(stuck, :flood).text == "Not bought: the service can't answer in time"
+  expect lookup_news(stuck, :flood).text == "Not bought: the service is down"
   expect lookup_news(stuck, :building).text == "Not bought: no use without another answer"
 }
 
@@ -83,7 +83,7 @@ test "the reason for not buying a lookup keeps up with its service, while others
 
   for _ in 0..5 { case.advance(outage, Policy {}) }
   expect case.is_open()
-  expect lookup_news(case, :building).text == "Not bought: the service can't answer in time"
+  expect lookup_news(case, :building).text == "Not bought: the service is down"
 
   for _ in 0..5 { case.advance(slow, Policy {}) }
   expect case.is_open()
