@@ -90,3 +90,23 @@ test "a long board fits a phone, and goes back to eight lines once the trouble h
   step(tab, 10)
   expect tab.count(css(".board ol > li")) == 8
 }
+
+test "a referral only blames the price if no quote was allowed" {
+  set_time_limit(120s)
+  tab = open_at_start()
+  tab.type("Cost of a referral", "10")
+  step(tab, 1)
+  expect tab.texts(css(".prices, .verdict > *"))
+    == ["$1,200 – $1,704", "Referred", "price too uncertain"]
+
+  step(tab, 28)
+  pick(tab, "Nadia Fischer")
+  expect tab.texts(css(".line[aria-pressed=true] :is(.prices, .verdict > *)"))
+    == ["$912 – $1,076", "Referred", "cheaper than quoting"]
+
+  // She keeps that reason under a policy that wouldn't have allowed a quote.
+  tab.type("Widest range to quote on", "0")
+  step(tab, 1)
+  expect tab.texts(css(".facts dd")).last() == "cheaper than quoting"
+  expect tab.texts(css(".decisions time")) == ["0.0 s"]
+}
