@@ -4,6 +4,7 @@ import ../rules/applicants { Form }
 import ../rules/case { Case }
 import ../rules/knowledge { Knowledge }
 import ../rules/lookups { Dollars, Lookup, answer_name }
+import ../rules/offer { is_narrow, offer }
 
 pub fn home_text(form: Form) -> Text { "{form.era.label} {form.setting.label}" }
 
@@ -62,6 +63,15 @@ fn accuracy(case: Case, price: Dollars) -> Text {
 }
 
 fn referral_reason(case: Case) -> Str {
+  spec known = case.known
+  claim (result == "ineligible") == (known.price_range() is none)
+  claim (result == "may be ineligible")
+    == (known.price_range() is not none and known.may_be_ineligible())
+  claim (result == "cheaper than quoting") == (offer(known, case.policy.tolerance) is not none)
+  claim if result == "price too uncertain" {
+    known.price_range() is some(range) and not is_narrow(range, case.policy.tolerance)
+  }
+
   if case.known.price_range() is none { return "ineligible" }
   if case.known.may_be_ineligible() { "may be ineligible" } else { "price too uncertain" }
 }

@@ -37,6 +37,19 @@ test "a referral gives its reason" {
   expect told(finished(in_a_valley, services: flood_down)) == "Referred, price too uncertain"
 }
 
+test "a referral is called cheaper just when a quote was weighed, and was expected to cost more" (
+  id: u16,
+  services: Services,
+  policy: Policy,
+) {
+  var case = Case(applicant(id), services, policy)
+  while case.is_open() { case.advance(services, policy) }
+  choices = case.latest_decision().choices
+  beat_a_quote = case.stage == :referred
+    and choices.any(it => it.move is :quote(_) and it.expected_cost > choices[0].expected_cost)
+  expect (told(case) == "Referred, cheaper than quoting") == beat_a_quote
+}
+
 test "a customer who leaves takes the call with them" {
   slow = flood_service(Service { delay: 10_000 })
   case = finished(by_the_river(1, patience: 4_000), services: slow)
