@@ -46,6 +46,8 @@ seconds, no later change alters what buying every lookup cost for them.
 - **Pick one** to see their range narrow over time, and the moves that the console weighed.
   A lookup that wasn't bought says why, such as that its service is down, or is up but can't answer
   in time. A finished case keeps the reason that held when it finished.
+  A referral says "price too uncertain" only if the range was too wide to quote on, and "cheaper
+  than quoting" if a quote was allowed.
 - **Change the policy:** how wide a range may be quoted on, and what a referral or a lost customer
   costs. Start over sends the same applicants again, so that two policies can be compared.
 - **Read the cost** in the totals, the chart and the list of finished cases. Point at the chart, or

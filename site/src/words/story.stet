@@ -73,7 +73,12 @@ fn referral_reason(case: Case) -> Str {
   }
 
   if case.known.price_range() is none { return "ineligible" }
-  if case.known.may_be_ineligible() { "may be ineligible" } else { "price too uncertain" }
+  if case.known.may_be_ineligible() { return "may be ineligible" }
+  if offer(case.known, case.policy.tolerance) is none {
+    "price too uncertain"
+  } else {
+    "cheaper than quoting"
+  }
 }
 
 pub type LookupState = given | asking | answered | failed | abandoned | skipped | unavailable
