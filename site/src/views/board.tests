@@ -1,4 +1,4 @@
-import test_tabs { css, open_tab }
+import test_tabs { css, open_tab, wait }
 import ../helpers { open_after_trouble, open_at_start, open_in_severe_trouble, percent, pick, step }
 import ../rules/applicants { applicant }
 
@@ -109,4 +109,17 @@ test "a referral only blames the price if no quote was allowed" {
   step(tab, 1)
   expect tab.texts(css(".facts dd")).last() == "cheaper than quoting"
   expect tab.texts(css(".decisions time")) == ["0.0 s"]
+}
+
+test "someone who is sure to be ineligible is read out as such" {
+  set_time_limit(120s)
+  tab = open_at_start()
+  tab.click("Building outage")
+  tab.click("16×")
+  tab.click("Resume")
+  wait(9s)
+  tab.click("Pause")
+  pick(tab, "Amir Kowalski")
+  expect tab.texts(css(".line[aria-pressed=true] :is(.prices, .sr-only)"))
+    == ["No price", "Ineligible"]
 }
