@@ -123,3 +123,14 @@ test "someone who is sure to be ineligible is read out as such" {
   expect tab.texts(css(".line[aria-pressed=true] :is(.prices, .sr-only)"))
     == ["No price", "Ineligible"]
 }
+
+test "each line is read out by what the console knows, and not by the truth" {
+  tab = open_at_start()
+  tab.click("Building outage")
+  step(tab, 35)
+
+  // Her building is unsafe, and the console never found out.
+  pick(tab, "Rosa Garcia")
+  expect tab.texts(css(".line[aria-pressed=true] .sr-only")) == ["May be ineligible"]
+  expect tab.count(css(".line .sr-only")) == tab.count(css(".line .hatched")) < 8
+}

@@ -3,6 +3,7 @@ import ../rules/case { Case }
 import ../rules/knowledge { PriceRange }
 import ../rules/lookups { Dollars }
 import ../words/figures { range_text }
+import ../words/story { eligibility_warning }
 
 // Where a price is on a track, from 0 to 100. A track that has just one price has it in the middle.
 pub fn percent_along(track: PriceRange, price: Dollars) -> F64 {
@@ -33,7 +34,7 @@ pub view RangeBar(case: Case) {
       }
     </span>
     <span class="cap" class.hatched={case.known.may_be_ineligible()}>
-      if case.known.may_be_ineligible() { <span class="sr-only">"May be ineligible"</span> }
+      if eligibility_warning(case.known) is some(warning) { <span class="sr-only">{warning}</span> }
       if case.full_price() is none { <span class="truth" style.left="50%"></span> }
     </span>
   </span>

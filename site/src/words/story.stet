@@ -3,14 +3,26 @@ import ./figures { lookup_list, money, seconds }
 import ../rules/applicants { Form }
 import ../rules/case { Case }
 import ../rules/knowledge { Knowledge }
-import ../rules/lookups { Dollars, Lookup, answer_name }
+import ../rules/lookups { Dollars, Lookup, Risk, answer_name }
 import ../rules/offer { is_narrow, offer }
+import ../rules/rating { is_eligible }
 
 pub fn home_text(form: Form) -> Text { "{form.era.label} {form.setting.label}" }
 
 // What has to be said beside a range, if the full answer might be no price at all.
 pub fn range_caveat(known: Knowledge) -> Text? {
   if known.may_be_ineligible() and known.price_range() is not none { "or ineligible" } else { none }
+}
+
+// What a screen reader says in place of a range's hatching.
+pub fn eligibility_warning(known: Knowledge) -> Str? {
+  spec could_pass = any risk: Risk { known.allows(risk) and is_eligible(risk) }
+  spec could_fail = any risk: Risk { known.allows(risk) and not is_eligible(risk) }
+  claim (result is none) == not could_fail
+  claim (result == "May be ineligible") == (could_fail and could_pass)
+  claim (result == "Ineligible") == (could_fail and not could_pass)
+
+  if known.may_be_ineligible() { "May be ineligible" } else { none }
 }
 
 pub table Status | label: Str {
