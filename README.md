@@ -42,7 +42,8 @@ seconds, no later change alters what buying every lookup cost for them.
 
 - **Make trouble** with a scenario, or set each service's delay and failure rate, or switch it off.
 - **Watch the applicants.** Each bar is the range of prices that are still possible. The diamond is
-  the price that full information would give, which you can see and the console can't.
+  the price that full information would give, which you can see and the console can't. A screen
+  reader says "May be ineligible" for a bar's hatching, or "Ineligible" once that's sure.
 - **Pick one** to see their range narrow over time, and the moves that the console weighed.
   A lookup that wasn't bought says why, such as that its service is down, or is up but can't answer
   in time. A finished case keeps the reason that held when it finished.

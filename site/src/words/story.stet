@@ -22,6 +22,7 @@ pub fn eligibility_warning(known: Knowledge) -> Str? {
   claim (result == "May be ineligible") == (could_fail and could_pass)
   claim (result == "Ineligible") == (could_fail and not could_pass)
 
+  if known.price_range() is none { return "Ineligible" }
   if known.may_be_ineligible() { "May be ineligible" } else { none }
 }
 
