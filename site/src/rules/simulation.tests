@@ -83,6 +83,21 @@ test "old records are dropped, and stay in the totals" {
   expect simulation.find(50) is none and simulation.find(51) is not none
 }
 
+test "no record is dropped while buying every lookup is still waiting for that applicant" {
+  // The console seldom waits for services this slow, so it's often the first to finish.
+  var simulation = after(400_000, services: crawling), most_behind = 0
+  for _ in 0..600 {
+    simulation.run(tick, crawling, Policy {})
+    records = simulation.journal.records
+    if records.find_where(record => record.yardstick.shadow.is_open()) is some(oldest) {
+      most_behind = max(most_behind, records.size - oldest)
+    }
+  }
+
+  // Only those who were in during the 45 seconds can have finished since.
+  expect 10 < most_behind <= 46
+}
+
 test "the console costs less than buying everything, whether services are quick or slow" {
   delay = each(1_000, 6_000, 20_000)
   simulation = after(300_000, services: per_lookup(_ => Service { delay }))
