@@ -48,7 +48,7 @@ pub type Simulation {
   }
   // No case or shadow falls behind the clock.
   claim every line in @lines { line.keeps_up_with(@now) }
-  claim every record in @journal.records { keeps_up_with(record.yardstick.shadow, @now) }
+  claim books_keep_up_with(@journal, @now)
   // So anyone who has been in for over 45 seconds is booked.
   claim every line in @lines {
     if line.case.is_open() { @now <= due_at(line.case.applicant.id) + 45_000 }
@@ -71,6 +71,10 @@ spec fn Line.keeps_up_with(self, time: Int) -> Bool {
       and keeps_up_with(@shadow, time))
 }
 
+spec fn books_keep_up_with(journal: Journal, time: Int) -> Bool {
+  every record in journal.records { keeps_up_with(record.yardstick.shadow, time) }
+}
+
 // For anyone who had been in for over 45 seconds, buying every lookup still costs what it did.
 spec fn Simulation.keeps_settled_costs_of(self, earlier: Simulation) -> Bool {
   @journal.entries.size >= earlier.journal.entries.size
@@ -87,6 +91,14 @@ spec fn Simulation.adds_to_books_of(self, earlier: Simulation, policy: Policy) -
   after.size >= before.size and every i, entry in after {
     if i < before.size { identical(entry, before[i]) } else { entry.policy == policy }
   }
+}
+
+// Booking more cases leaves the yardsticks of earlier ones alone.
+spec fn Simulation.keeps_yardsticks_of(self, earlier: Simulation) -> Bool {
+  @journal.entries.size >= earlier.journal.entries.size
+    and every i in 0..earlier.journal.entries.size {
+      identical(@journal.yardstick_at(i), earlier.journal.yardstick_at(i))
+    }
 }
 
 // Whether this case is on a line or in the books, with all of its calls and decisions so far.
@@ -128,9 +140,7 @@ pub fn Simulation.run(edit self, time: Millis, services: Services, policy: Polic
       invariant @adds_to_books_of(old self, policy)
       invariant @now >= old @now and @keeps_settled_costs_of(old self)
       invariant every served in @lines[..line] { served.keeps_up_with(@now + tick) }
-      invariant every record in @journal.records {
-        keeps_up_with(record.yardstick.shadow, @now + tick)
-      }
+      invariant books_keep_up_with(@journal, @now + tick)
 
       @serve(line, services, policy)
     }
@@ -152,6 +162,11 @@ pub fn Simulation.latest_case(self) -> read Case? {
 }
 
 fn Simulation.serve(edit self, line: Int, services: Services, policy: Policy) {
+  proved require books_keep_up_with(@journal, @now + tick)
+  claim books_keep_up_with(@journal, @now + tick) and @lines[line].keeps_up_with(@now + tick)
+  claim @now == old @now and @lines.size == old @lines.size
+  claim every i, other in old @lines { i == line or identical(@lines[i], other) }
+  claim @adds_to_books_of(old self, policy) and @keeps_yardsticks_of(old self)
   claim every earlier: Case {
     if (old self).carries_on(earlier) { @carries_on(earlier) }
   }
@@ -166,10 +181,9 @@ fn Simulation.serve(edit self, line: Int, services: Services, policy: Policy) {
 // Moves on by a tick, and admits whoever is then due, however many cases are open.
 fn Simulation.move_clock(edit self, services: Services, policy: Policy) {
   proved require every line in @lines { line.keeps_up_with(@now + tick) }
-  proved require every record in @journal.records {
-    keeps_up_with(record.yardstick.shadow, @now + tick)
-  }
-
+  proved require books_keep_up_with(@journal, @now + tick)
+  claim @now == old @now + tick
+  claim @adds_to_books_of(old self, policy) and @keeps_yardsticks_of(old self)
   claim every earlier: Case {
     if (old self).carries_on(earlier) { @carries_on(earlier) }
   }
@@ -207,6 +221,7 @@ fn line_to_reuse(lines: [Line]) -> Int? {
 
 // The lowest go first, so that as few as possible have to move up.
 fn Simulation.close_spare_lines(edit self) {
+  claim @now == old @now and identical(@journal, old @journal)
   claim every earlier: Case {
     if (old self).carries_on(earlier) { @carries_on(earlier) }
   }
