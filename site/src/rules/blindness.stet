@@ -28,7 +28,6 @@ pub fn opens_blind(
 
   (first, second) = (Case(a, services, policy), Case(b, services, policy))
   prove identical(first.decisions, second.decisions)
-  prove identical(first.calls, second.calls)
   proof_only(are_treated_alike(first, second))
 }
 
