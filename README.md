@@ -45,16 +45,16 @@ seconds, no later change alters what buying every lookup cost for them.
   the price that full information would give, which you can see and the console can't. A screen
   reader says "May be ineligible" for a bar's hatching, or "Ineligible" once that's sure.
 - **Pick one** to see their range narrow over time, and the moves that the console weighed.
-  A lookup that wasn't bought says why, such as that its service is down, or is up but can't answer
-  in time. A finished case keeps the reason that held when it finished.
-  A referral says "price too uncertain" only if the range was too wide to quote on, and "cheaper
-  than quoting" if a quote was allowed.
+- **See why.** A lookup that wasn't bought gives a reason, such as that its service is down, or is
+  up but can't answer in time. A referral says "price too uncertain" only if the range was too wide
+  to quote on, and "cheaper than quoting" if a quote was allowed. A finished case keeps the reasons
+  that held when it finished.
 - **Change the policy:** how wide a range may be quoted on, and what a referral or a lost customer
   costs. Start over sends the same applicants again, so that two policies can be compared.
 - **Read the cost** in the totals, the chart and the list of finished cases. Point at the chart, or
   focus it and use the arrow keys, to read an earlier moment.
 
-"How it works" has the rate card and the keys.
+"How it works" has the rate card, how the totals are counted, and the keys.
 
 ## The rules, and what's proved
 
@@ -84,7 +84,7 @@ and that a quote is allowed whenever eligibility is sure and the range is narrow
   while it's under way or once it has answered.
 - Twice a second, an open case's latest decision is brought up to date with which services can
   answer and how wide a range may be. A case also keeps the settings of its latest tick, so a
-  finished one keeps those that it finished under. The page explains the case from these.
+  finished one keeps those that it finished under.
 - A service counts as able to answer exactly when it's up, and either it's working on a call, or 60%
   of its delay would pass before the case is 45 seconds old.
 - The moves that are weighed always include a referral, any quote that's allowed, and asking for
@@ -104,6 +104,10 @@ and that a quote is allowed whenever eligibility is sure and the range is narrow
   lookup cost for them.
 - The records behind "Finished cases" are the latest 200, each with its own costs.
 
+**So are two choices of words,** in `words/story.stet`: which reason a referral is given, and when a
+screen reader is to say "Ineligible" or "May be ineligible". That a referral did beat the quote, and
+the reasons for not buying a lookup, are only tested.
+
 The proofs have limits:
 
 - They take the rate card, the fees, the eligibility rule and what each form rules out as given. The
@@ -120,8 +124,8 @@ The proofs have limits:
 
 **Only tested:** that the console picks a good move from among the allowed ones, and that the record
 shows the moves that it weighed and the one that it made. So too that a quote is the weighted
-average, that applicants are served on time, the averages and the chart, what buying
-every lookup costs for each applicant, and all that the page draws and says. Page tests read back the figures and
+average, that applicants are served on time, the averages and the chart, what buying every lookup
+costs for each applicant, and all that the page draws and says. Page tests read back the figures and
 the drawings, and check that each figure in "Finished cases" has a label, and room for it, on a
 phone. A generated test checks the three rules, and every lookup that was weighed, against a plain
 model, while the services and the policy change in the middle of a case. Another checks buying every
@@ -139,8 +143,8 @@ lookup, in the total and on the chart, against a plain model through twenty such
 - Every call is paid for, even if it fails or is dropped. A case enters the totals when it finishes.
 - A newcomer takes the line that finished longest ago. While there are more than eight, a finished
   case's line goes after five seconds, which leaves time to read how it ended.
-- A change to a service takes effect at the clock's next tick, 0.1 s later. A customer whose patience
-  runs out on that tick is lost, both by the console and by "buying every lookup".
+- A change to a service takes effect at the clock's next tick, 0.1 s later. A customer whose
+  patience runs out on that tick is lost, both by the console and by "buying every lookup".
 - The page opens two minutes into a calm run. Nothing is saved between visits.
 - All the prices, fees and people are made up.
 
@@ -148,7 +152,7 @@ lookup, in the total and on the chart, against a plain model through twenty such
 
 | In `site/src` | |
 |-|-|
-| `rules/` | The rate card, ranges, planner, cases, books and their proofs, with no vars or views |
+| `rules/` | The rate card, ranges, planner, cases and their shadows, books and proofs, with no vars or views |
 | `words/` | Plain functions that put cases and decisions into words |
 | `session.stet` | The page's state and its clock |
 | `views/` | A file for each part of the screen, with its styles and page tests |
