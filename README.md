@@ -38,6 +38,38 @@ wait is counted as if the services will stay as they are, and corrected as the c
 change. Points already on the chart stay as they were. Once an applicant has been in for over 45
 seconds, no later change alters what buying every lookup cost for them.
 
+## Trials
+
+A trial tries rival policies on the same customers as the console. It changes nothing that the
+console decides, and nothing in the totals, the board, the chart or "Finished cases".
+
+- **Rivals.** There are one to three, A, B and C. Each is the same console, and keeps its three
+  rules, with its own widest range from 0 to 50%. It may do without any of the lookups, and treats
+  those services as switched off. The page opens with no trial, and rivals at 10% and 50%. They can
+  only be edited while there's no trial.
+- **Running it.** "Start trial" enters everyone who arrives from then on. "Stop trial" enters nobody
+  else, and those already in still finish and are counted. "Clear trial" and Start over drop the
+  trial and keep the rivals.
+- **The same trouble.** A rival serves each applicant from their arrival, with the same patience and
+  the same luck on each call. It lives through your changes to the services and the two costs, but
+  not to your own widest range. Nobody shares answers. So a rival that's set as the console is has
+  exactly the console's figures.
+- **Counting.** The rows are the console, each rival, and buying every lookup. Applicants are
+  counted in order of arrival, once every row has really finished with them and with everyone before
+  them. So all rows cover the same applicants, each once, nothing is projected, and what's been
+  counted never changes. In every row, a referral or a lost customer is priced at the costs in force
+  when the console finished that applicant. There's no limit on how many are counted.
+- **Verdicts.** Every row but the console's has its average difference from the console per
+  applicant. With fewer than 30 counted it's "Too early to say". From 30 on there's a margin: twice
+  the sample standard deviation of the differences, over the square root of their number. A row is
+  "Cheaper" or "Dearer" if its average is further from zero than that, before rounding, and
+  otherwise there's "No clear difference".
+- **Seeing why.** Picking a rival lists the five counted applicants whose cost differs most from the
+  console's, either way, largest first, with ties to the lower number. Anyone who cost the same is
+  left out. Either ending opens in "Up close", which says whose it is, however old the case. In
+  place of "the service is down", a lookup that a rival does without reads "Not bought: this rival
+  does without it".
+
 ## Using it
 
 - **Make trouble** with a scenario, or set each service's delay and failure rate, or switch it off.
