@@ -46,6 +46,11 @@ pub fn Tally.cost(self) -> Dollars {
   Expense.all.sum(expense => @spent_on(expense))
 }
 
+// A tally's cost, for claims.
+pub spec fn dollars(tally: Tally) -> Int {
+  tally.fees + tally.overcharged + tally.undercharged + tally.staff_cost + tally.lost_business
+}
+
 // Shares an amount among the tally's applicants. It's zero while there are none.
 pub fn Tally.per_applicant(self, amount: Dollars) -> F64 {
   if @applicants() == 0 { 0.0 } else { F64(amount) / F64(@applicants()) }

@@ -1,5 +1,5 @@
 // The finished cases: the totals for all of them, and the latest ones in full.
-import ./books { Entry, Tally, quote_error, tally_of }
+import ./books { Entry, Tally, dollars, quote_error, tally_of }
 import ./case { Case }
 import ./policy { Policy }
 import ./services { Services }
@@ -39,10 +39,6 @@ spec fn Record.is_of(self, entry: Entry) -> Bool {
     and @tally.is_total_of([entry])
     and @yardstick.shadow.applicant == entry.case.applicant
     and @yardstick.policy == entry.policy
-}
-
-spec fn dollars(tally: Tally) -> Int {
-  tally.fees + tally.overcharged + tally.undercharged + tally.staff_cost + tally.lost_business
 }
 
 spec fn yardstick_dollars(records: [Record]) -> Int {
