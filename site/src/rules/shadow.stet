@@ -71,13 +71,33 @@ pub fn Shadow.final_tally(self, services: Services, policy: Policy) -> Tally {
 
   var ended = copy self
   while ended.is_open() { ended.advance(services) }
-  ending = match ended.stage {
+  ended.tally(policy)
+}
+
+// What it really cost, once it has ended.
+pub fn Shadow.tally(self, policy: Policy) -> Tally {
+  claim @is_priced_as(result, policy)
+
+  ending = match @stage {
     :quoted => Tally { quoted: 1 }
     :referred => referral(policy)
     :left => lost_customer(policy)
     :open => panic("it has ended")
   }
 
-  calls = ended.pursuits.sum(it => it.calls)
-  Tally { ..ending, calls, fees: ended.pursuits.sum(it => it.calls * it.lookup.fee) }
+  calls = @pursuits.sum(it => it.calls)
+  Tally { ..ending, calls, fees: @pursuits.sum(it => it.calls * it.lookup.fee) }
+}
+
+// Whether this tally has the shadow's own ending and fees, at this policy's costs.
+pub spec fn Shadow.is_priced_as(self, tally: Tally, policy: Policy) -> Bool {
+  (tally.quoted, tally.referred, tally.left, tally.staff_cost, tally.lost_business)
+      == match @stage {
+        :open => (0, 0, 0, 0, 0)
+        :quoted => (1, 0, 0, 0, 0)
+        :referred => (0, 1, 0, policy.referral_cost, 0)
+        :left => (0, 0, 1, 0, policy.lost_customer_cost)
+      }
+    and tally.fees == @pursuits.sum(it => it.calls * it.lookup.fee)
+    and (tally.overcharged, tally.undercharged) == (0, 0)
 }

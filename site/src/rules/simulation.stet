@@ -31,7 +31,7 @@ pub type Simulation {
   pub readonly lines: List<Line> = [],
   pub readonly journal: Journal = Journal(),
   pub readonly trend: Trend = Trend {},
-  arrivals: Int = 0,
+  pub readonly arrivals: Int = 0,
 }
   claim @now >= 0 and @now % tick == 0
   // Everyone who is due has arrived, and nobody else has.

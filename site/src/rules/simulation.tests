@@ -1,8 +1,6 @@
-import ./applicants { Applicant }
-import ./lookups { Lookup }
-import ./rating { is_eligible }
+import ./helpers { Change, Settings, plain_yardstick }
 import ./scenarios { Scenario }
-import ./services { Delay, FailurePercent, Request, Service, healthy, luck_of }
+import ./services { Service, healthy }
 
 const crawling = per_lookup(_ => Service { delay: 30_000 })
 const exacting = Policy { tolerance: 0, referral_cost: 150, lost_customer_cost: 150 }
@@ -113,89 +111,14 @@ test "a sample covers the latest twenty cases" {
   expect sample.yardstick.cost() == latest.sum(record => record.yardstick.tally.cost())
 }
 
-// The plain model below works out "buying every lookup" from scratch, one lookup at a time, from
-// the settings at each tick so far. The latest settings are taken to stay.
-data Settings { services: Services, policy: Policy }
-
-fn settings_at(history: [Settings], time: Millis) -> Settings {
-  history[min(time / 100, history.size) - 1]
-}
-
-// When one lookup would be bought, and when it would answer or go off, if nothing else mattered.
-data Chase { bought: List<Millis>, answered: Millis = 99_000, went_off: Millis = 99_000 }
-
-fn chase(person: Applicant, lookup: Lookup, arrived: Millis, history: [Settings]) -> Chase {
-  var bought: List<Millis> = [0], request = Request(luck_of(person.id, lookup, 0))
-  for wait in 100..=45_000 by 100 {
-    service = settings_at(history, arrived + wait).services.get(lookup)
-    if service.is_down { return Chase { bought, went_off: wait } }
-    reply = request.advance(service)
-    if reply == :answered { return Chase { bought, answered: wait } }
-    if reply == :failed {
-      request = Request(luck_of(person.id, lookup, bought.size))
-      bought.push(wait)
-    }
-  }
-
-  Chase { bought }
-}
-
-fn plain_yardstick(case: Case, history: [Settings]) -> Tally {
-  (person, arrived) = (case.applicant, case.applicant.id * 2_000 - 1_900)
-  policy = settings_at(history, arrived + case.waited).policy
-  referred = Tally { referred: 1, staff_cost: policy.referral_cost }
-  if Lookup.all.any(it => settings_at(history, arrived).services.get(it).is_down) {
-    return referred
-  }
-
-  chases = Lookup.all.map(lookup => chase(person, lookup, arrived, history))
-  answered = chases.map(it => it.answered).max() else panic("there are three")
-  went_off = chases.map(it => it.went_off).min() else panic("there are three")
-  end = min(min(answered, went_off), person.patience + 1)
-  var tally = if end > person.patience {
-    Tally { left: 1, lost_business: policy.lost_customer_cost }
-  } else if end == answered and is_eligible(person.truth) {
-    Tally { quoted: 1 }
-  } else {
-    referred
-  }
-
-  for i, it in chases {
-    calls = it.bought.count(wait => wait < end)
-    tally.add(Tally { calls, fees: calls * [8, 12, 6][i] })
-  }
-
-  tally
-}
-
 fn plain_total(simulation: Simulation, latest: Int, history: [Settings]) -> Tally {
   records = simulation.journal.records
   var total = Tally {}
   for record in records[max(0, records.size - latest)..] {
-    total.add(plain_yardstick(record.case, history))
+    total.add(plain_yardstick(record.case, history).0)
   }
 
   total
-}
-
-type Change =
-  | switch(Lookup)
-  | delay(Lookup, Delay)
-  | failures(Lookup, FailurePercent)
-  | scenario(Scenario)
-  | policy(Policy)
-
-fn Settings.apply(edit self, change: Change) {
-  now = @services
-  match change {
-    :switch(it) =>
-      @services = now.replacing(it, Service { ..now.get(it), is_down: not now.get(it).is_down })
-    :delay(it, delay) => @services = now.replacing(it, Service { ..now.get(it), delay })
-    :failures(it, failure_percent) =>
-      @services = now.replacing(it, Service { ..now.get(it), failure_percent })
-    :scenario(scenario) => @services = scenario.services()
-    :policy(policy) => @policy = policy
-  }
 }
 
 test "buying every lookup matches a plain model, in the total and the chart, whatever is changed" (
