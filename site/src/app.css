@@ -2,6 +2,7 @@
   display: grid;
   grid-template:
     "controls live close-up" auto
+    "comparison comparison close-up" auto
     "history history close-up" 1fr / 17.5rem minmax(0, 1fr) 24rem;
   gap: 1rem;
   align-items: start;
@@ -9,9 +10,10 @@
 .controls, .live { display: grid; grid-template-columns: minmax(0, 1fr); gap: 1rem; }
 .controls { grid-area: controls; }
 .live { grid-area: live; }
+.comparison { grid-area: comparison; }
 .history { grid-area: history; }
 
-/* The inspector stays in view beside the ledger, whose rows open in it. */
+/* The inspector stays in view beside the trial and the ledger, whose cases open in it. */
 .close-up { grid-area: close-up; position: sticky; top: 4.75rem; }
 .close-up > :global(.panel) { max-height: calc(100dvh - 5.75rem); overflow-y: auto; }
 
@@ -21,7 +23,7 @@
 }
 
 @media (max-width: 76rem) {
-  .workspace { grid-template: "controls live" "close-up close-up" "history history" / 17.25rem minmax(0, 1fr); }
+  .workspace { grid-template: "controls live" "close-up close-up" "comparison comparison" "history history" / 17.25rem minmax(0, 1fr); }
   .close-up { position: static; }
   .close-up > :global(.panel) { max-height: none; }
 }

@@ -10,6 +10,7 @@ import ./views/inspector { Inspector }
 import ./views/ledger { Ledger }
 import ./views/top_bar { TopBar }
 import ./views/totals { Totals }
+import ./views/trial_panel { TrialPanel }
 
 var is_guide_open = false
 
@@ -39,6 +40,7 @@ view Page() {
       </div>
       <div class="live"><Board/><CostChart/></div>
       <div class="close-up"><Inspector/></div>
+      <div class="comparison"><TrialPanel/></div>
       <div class="history"><Ledger/></div>
     </main>
     if @is_guide_open {

@@ -61,3 +61,16 @@ pub fn percent(tab: BrowserTab, selector: Str, property: Str) -> F64? {
   rest = try style.cut_text("{property}:").1
   rest.cut('%').0.trim().to_float()?.round()
 }
+
+// The page at 0:00 under "Everything slow", with a trial of rivals that have these widest ranges.
+// Each of `without` is the label of a box to tick.
+pub fn open_trial(ranges: [Int], without: List<Text> = []) -> BrowserTab {
+  tab = open_at_start()
+  tab.click("Everything slow")
+  if ranges.size == 1 { tab.click("Remove rival B") }
+  if ranges.size == 3 { tab.click("Add a rival") }
+  for i, range in ranges { tab.type("Rival {["A", "B", "C"][i]} widest range", "{range}") }
+  for label in without { tab.click(label) }
+  tab.click("Start trial")
+  tab
+}

@@ -1,8 +1,10 @@
 // The page's state, and the clock that drives it.
 import ./rules/case { Case }
 import ./rules/policy { Policy }
+import ./rules/rival { Rival, Rivals, most_rivals }
 import ./rules/services { Millis, Services, healthy, tick }
 import ./rules/simulation { Simulation, reading_time }
+import ./rules/trial { Trial }
 
 // The page opens part of the way into a calm run, so that there's something to compare trouble
 // with.
@@ -21,6 +23,11 @@ pub var policy = Policy {}
 pub var simulation = warmed_up()
 pub var speed = Speed.normal
 pub var is_paused = false
+
+pub var rivals: Rivals = [Rival { tolerance: 10 }, Rival { tolerance: 50 }]
+pub var trial: Trial? = none
+pub live can_add_rival = @trial is none and @rivals.size < most_rivals
+pub live can_remove_rival = @trial is none and @rivals.size > 1
 
 // This is a copy, so that a case can be read for as long as she likes after its record is dropped.
 pub var inspected: Case? = @simulation.latest_case()
@@ -45,7 +52,11 @@ task keep_time {
 }
 
 fn advance(time: Millis) {
-  @simulation.run(time, @services, @policy)
+  for _ in 0..time / tick {
+    @simulation.run(tick, @services, @policy)
+    if edit @trial is some(trial) { trial.follow(@simulation, @services, @policy) }
+  }
+
   if @inspected is some(case) {
     if case.is_open() { refresh(case.applicant.id) } else { @time_since_end += time }
   }
@@ -86,6 +97,7 @@ pub fn step_one_second() {
 // The same applicants come again, and the analyst's settings stay as they are.
 pub fn start_over() {
   @simulation = Simulation()
+  clear_trial()
   @inspected = none
   @is_following = true
 }
@@ -93,3 +105,26 @@ pub fn start_over() {
 pub fn set_services(chosen: Services) { @services = chosen }
 
 pub fn set_policy(chosen: Policy) { @policy = chosen }
+
+pub fn set_rival(place: Int, chosen: Rival) {
+  if @trial is none { @rivals[place] = chosen }
+}
+
+// A new rival begins as the console does when the page opens.
+pub fn add_rival() {
+  if @can_add_rival { @rivals.push(Rival { tolerance: Policy {}.tolerance }) }
+}
+
+pub fn remove_rival(place: Int) {
+  if @can_remove_rival { _ = @rivals.remove(place) }
+}
+
+pub fn start_trial() {
+  if @trial is none { @trial = Trial(@rivals, @simulation) }
+}
+
+pub fn stop_trial() {
+  if edit @trial is some(trial) { trial.stop() }
+}
+
+pub fn clear_trial() { @trial = none }

@@ -11,6 +11,9 @@ pub data Rival {
   does_without: PerLookup<Bool> = PerLookup { flood: false, building: false, claims: false },
 }
 
+pub const most_rivals = 3
+pub type Rivals = List<Rival> where 1 <= it.size <= most_rivals
+
 // The services as this rival sees them. Those that it does without are switched off.
 pub fn Rival.services(self, real: Services) -> Services {
   claim every lookup: Lookup {

@@ -110,7 +110,7 @@ pub view PolicyPanel() {
 }
 
 // `name` is for a screen reader, where the label alone wouldn't tell two sliders apart.
-view Slider(label: Str, amount: Int, shown: Str, on.slide: Int, name: Str? = none, ...input) {
+pub view Slider(label: Str, amount: Int, shown: Str, on.slide: Int, name: Str? = none, ...input) {
   <label class="slider">
     <span class="name">{label}</span>
     <input
