@@ -1,4 +1,4 @@
-import test_tabs { BrowserTab, css, open_tab }
+import test_tabs { BrowserTab, css, open_tab, wait }
 import ./rules/lookups { Lookup }
 
 // The page, paused at 0:00 before anyone has arrived. These are the first to come.
@@ -15,6 +15,15 @@ pub fn open_at_start() -> BrowserTab {
 
 pub fn step(tab: BrowserTab, seconds: Int) {
   for _ in 0..seconds { tab.click("Step one second") }
+}
+
+// Runs at 16× for as long as that won't overshoot, and steps the rest of the way.
+pub fn run_for(tab: BrowserTab, seconds: Int) {
+  tab.click("16×")
+  tab.click("Resume")
+  wait(500ms * (seconds / 8) + 50ms)
+  tab.click("Pause")
+  step(tab, seconds % 8)
 }
 
 pub fn time_shown(tab: BrowserTab) -> Text { tab.texts(css("[role=timer]"))[0] }

@@ -1,5 +1,6 @@
 // Rival policies, tried on the console's own applicants.
 import ./rivals { Rivals }
+import ./trial_rows { TrialRows }
 import ../session
 import ../words/trial_words { progress, trial_state }
 
@@ -13,7 +14,10 @@ pub view TrialPanel() {
     </header>
     <Rivals/>
     <Running/>
-    if session.trial is some(trial) { <p class="progress">{progress(trial)}</p> }
+    if session.trial is some(trial) {
+      <p class="progress">{progress(trial)}</p>
+      if trial.counted() > 0 { <TrialRows trial={trial}/> }
+    }
   </section>
 }
 
