@@ -1,7 +1,7 @@
 // The page's state, and the clock that drives it.
 import ./rules/case { Case }
 import ./rules/policy { Policy }
-import ./rules/rival { Rival, Rivals, most_rivals }
+import ./rules/rival { Rival, Rivals, Side, most_rivals }
 import ./rules/services { Millis, Services, healthy, tick }
 import ./rules/simulation { Simulation, reading_time }
 import ./rules/trial { Trial }
@@ -32,6 +32,10 @@ pub live can_remove_rival = @trial is none and @rivals.size > 1
 // This is a copy, so that a case can be read for as long as she likes after its record is dropped.
 pub var inspected: Case? = @simulation.latest_case()
 pub var is_following = true
+
+// Whose the inspected case is, if it was picked from a trial.
+pub var inspected_side: Side? = none
+pub live inspected_rival: Rival? = if @inspected_side is some(:rival(_, rival)) { rival } else { none }
 
 // How long the inspected case has been over. While following, it gives way after `reading_time`.
 var time_since_end: Millis = 0
@@ -69,11 +73,23 @@ fn refresh(id: Int) { @inspected = @simulation.find(id) }
 
 fn show(case: Case) {
   @inspected = case
+  @inspected_side = none
   @time_since_end = 0
 }
 
 pub fn inspect(id: Int) {
   if @simulation.find(id) is some(case) { show(case) }
+  stay_on_inspected()
+}
+
+// A trial has its own copies of its cases, which are all finished.
+pub fn inspect_from_trial(case: Case, side: Side) {
+  show(case)
+  @inspected_side = side
+  stay_on_inspected()
+}
+
+fn stay_on_inspected() {
   @is_following = false
 
   // On a wide screen the inspector is beside the rest, and on a narrower one it's further down.
@@ -97,8 +113,9 @@ pub fn step_one_second() {
 // The same applicants come again, and the analyst's settings stay as they are.
 pub fn start_over() {
   @simulation = Simulation()
-  clear_trial()
+  @trial = none
   @inspected = none
+  @inspected_side = none
   @is_following = true
 }
 
@@ -127,4 +144,8 @@ pub fn stop_trial() {
   if edit @trial is some(trial) { trial.stop() }
 }
 
-pub fn clear_trial() { @trial = none }
+// A rival's case goes with the trial, since its letter may come to mean other settings.
+pub fn clear_trial() {
+  @trial = none
+  if @inspected_rival is not none { set_following(true) }
+}

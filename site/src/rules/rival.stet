@@ -14,6 +14,9 @@ pub data Rival {
 pub const most_rivals = 3
 pub type Rivals = List<Rival> where 1 <= it.size <= most_rivals
 
+// Whose case one is. A rival's place among the others gives its letter.
+pub type Side = console | rival(place: Int, rival: Rival)
+
 // The services as this rival sees them. Those that it does without are switched off.
 pub fn Rival.services(self, real: Services) -> Services {
   claim every lookup: Lookup {

@@ -1,5 +1,7 @@
 .follow { font-size: 0.82rem; font-weight: 400; color: var(--muted-foreground); }
 .summary { display: grid; grid-template-columns: minmax(0, 1fr); align-content: start; gap: 0.75rem; }
+.whose { margin: 0; padding: 0.35rem 0.6rem; border-radius: 0.4rem; background: var(--selected); }
+.whose small { display: block; font-size: 0.78rem; color: var(--muted-foreground); }
 h3 { margin: 0; font-size: 1.2rem; }
 .person p { min-height: 2lh; margin: 0; font-size: 0.85rem; color: var(--muted-foreground); }
 

@@ -7,6 +7,7 @@ import ../rules/lookups { Lookup, answer_name, grades }
 import ../session
 import ../words/figures { money, range_text }
 import ../words/story { headline, home_text, lookup_news, range_caveat }
+import ../words/trial_words { rival_settings, side_name, whose_case }
 
 pub view Inspector() {
   <aside id="inspector" class="panel" aria-label="One applicant">
@@ -36,6 +37,12 @@ view CaseDetails(case: Case) {
   form = case.applicant.form
 
   <div class="summary">
+    if session.inspected_side is some(side) {
+      <p class="whose">
+        <strong>{whose_case(side)}</strong>
+        if side is :rival(_, rival) { " "<small>{rival_settings(rival)}</small> }
+      </p>
+    }
     <div class="person">
       <h3>{case.applicant.name}</h3>
       <p>"{home_text(form)}, {money(form.value * 1_000)} to rebuild, {form.history.label}"</p>
@@ -51,7 +58,7 @@ view CaseDetails(case: Case) {
         <dd>{case.full_price().map(money) else "Ineligible"}</dd>
       </div>
       <div>
-        <dt>"Console"</dt>
+        <dt>{side_name(session.inspected_side else :console)}</dt>
         <dd class="tone-{@news.status.name}">{@news.title}</dd>
         <dd class="note">{@news.detail}</dd>
       </div>
@@ -65,7 +72,7 @@ view CaseDetails(case: Case) {
 }
 
 view Answers(case: Case, lookup: Lookup) {
-  live news = lookup_news(case, lookup)
+  live news = lookup_news(case, lookup, rival: session.inspected_rival)
 
   span = case.known.spans.get(lookup)
 

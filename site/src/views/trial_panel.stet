@@ -1,4 +1,5 @@
 // Rival policies, tried on the console's own applicants.
+import ./contrast_list { SeeingWhy }
 import ./rivals { Rivals }
 import ./trial_rows { TrialRows }
 import ../session
@@ -16,7 +17,7 @@ pub view TrialPanel() {
     <Running/>
     if session.trial is some(trial) {
       <p class="progress">{progress(trial)}</p>
-      if trial.counted() > 0 { <TrialRows trial={trial}/> }
+      if trial.counted() > 0 { <TrialRows trial={trial}/><SeeingWhy trial={trial}/> }
     }
   </section>
 }

@@ -6,6 +6,7 @@ import ../rules/knowledge { Knowledge }
 import ../rules/lookups { Dollars, Lookup, Risk, answer_name }
 import ../rules/offer { is_narrow, offer }
 import ../rules/rating { is_eligible }
+import ../rules/rival { Rival }
 
 pub fn home_text(form: Form) -> Text { "{form.era.label} {form.setting.label}" }
 
@@ -99,8 +100,10 @@ pub type LookupState = given | asking | answered | failed | abandoned | skipped 
 // `progress` goes from 0 to 1 in the service's average delay.
 pub data LookupNews { state: LookupState, text: Text, progress: F64 = 0.0 }
 
-pub fn lookup_news(case: Case, lookup: Lookup) -> LookupNews {
-  call = case.calls.last_where(it => it.lookup == lookup) else return unbought_news(case, lookup)
+// `rival` is whose case it is, unless it's the console's.
+pub fn lookup_news(case: Case, lookup: Lookup, rival: Rival? = none) -> LookupNews {
+  call =
+    case.calls.last_where(it => it.lookup == lookup) else return unbought_news(case, lookup, rival)
   progress = min(call.request.progress, 1.0)
   lasted = seconds(call.lasted)
   match call.reply {
@@ -122,11 +125,13 @@ pub fn lookup_news(case: Case, lookup: Lookup) -> LookupNews {
   }
 }
 
-fn unbought_news(case: Case, lookup: Lookup) -> LookupNews {
+fn unbought_news(case: Case, lookup: Lookup, rival: Rival?) -> LookupNews {
   (state, text): (LookupState, Str) = match case.position().relevance(lookup) {
     :known => (:given, "Known from the form")
     :same_price => (:skipped, "Not bought: no answer would change the price")
     :same_outcome => (:skipped, "Not bought: no use without another answer")
+    :out_of_reach if rival is some(own) and own.does_without.get(lookup) =>
+      (:unavailable, "Not bought: this rival does without it")
     :out_of_reach if case.services.get(lookup).is_down =>
       (:unavailable, "Not bought: the service is down")
     :out_of_reach => (:unavailable, "Not bought: the service can't answer in time")

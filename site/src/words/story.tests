@@ -2,6 +2,7 @@ import ../rules/applicants { Applicant, applicant }
 import ../rules/helpers { by_the_river, finished, flood_service }
 import ../rules/lookups { Grade, PerLookup, Risk, per_lookup }
 import ../rules/policy { Policy }
+import ../rules/rival { RivalCase }
 import ../rules/services { Delay, Service, Services, healthy }
 
 const flood_down = flood_service(Service { delay: 500, is_down: true })
@@ -70,6 +71,21 @@ test "a lookup that isn't bought says why" {
     finished(living(Form { ..suburban, setting: :valley, era: :modern }), services: flood_down)
   expect lookup_news(stuck, :flood).text == "Not bought: the service is down"
   expect lookup_news(stuck, :building).text == "Not bought: no use without another answer"
+}
+
+test "a rival only says that it does without a lookup in place of blaming the service" {
+  rival = Rival {
+    tolerance: 20,
+    does_without: PerLookup { flood: false, building: true, claims: true },
+  }
+
+  person = living(Form { ..suburban, setting: :valley, era: :modern })
+  case = RivalCase(rival, person, flood_down, Policy {}).case
+  expect Lookup.all.map(lookup => lookup_news(case, lookup, rival: rival).text) == [
+    "Not bought: the service is down",
+    "Not bought: this rival does without it",
+    "Known from the form",
+  ]
 }
 
 test "the console only says that it's waiting for calls that still matter" {

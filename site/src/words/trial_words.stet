@@ -3,10 +3,18 @@ import ./figures { money_with_cents, signed_money }
 import ../rules/differences { Differences }
 import ../rules/lookups { Lookup }
 import ../rules/offer { Tolerance }
-import ../rules/rival { Rival }
+import ../rules/rival { Rival, Side }
 import ../rules/trial { Trial }
 
 pub fn rival_letter(place: Int) -> Str { ["A", "B", "C"][place] }
+
+pub fn side_name(side: Side) -> Text {
+  if side is :rival(place, _) { "Rival {rival_letter(place)}" } else { "Console" }
+}
+
+pub fn whose_case(side: Side) -> Text {
+  if side is :rival(place, _) { "Rival {rival_letter(place)}'s case" } else { "The console's case" }
+}
 
 pub fn rival_settings(rival: Rival) -> Text {
   range = "Widest range {rival.tolerance}%"
