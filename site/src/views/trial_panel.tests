@@ -1,5 +1,5 @@
 import test_tabs { BrowserTab, css, open_tab }
-import ../helpers { open_at_start, open_trial, step }
+import ../helpers { open_at_start, open_trial, run_for, step }
 
 with test_tabs
 
@@ -61,4 +61,11 @@ test "the panel says who is counted, and a stopped trial finishes those who are 
   expect counting(tab) == ["Nos. 1 and 2 are counted, and 2 are still to be."]
   step(tab, 10)
   expect counting(tab) == ["Nos. 1 to 4 are counted, and none are still to be."]
+}
+
+test "random use during a trial doesn't break the page" {
+  set_time_limit(120s)
+  tab = open_trial([5, 50, 20], without: ["Rival C without building details"])
+  run_for(tab, 24)
+  tab.run_random_steps(60)
 }

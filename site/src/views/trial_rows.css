@@ -16,3 +16,6 @@
   .trial-rows :global(table :is(th, td)) { padding-inline: 0.35rem; }
   .policy { display: block; max-width: 9.5rem; }
 }
+@media (width > 56rem) {
+  .difference { white-space: nowrap; }
+}

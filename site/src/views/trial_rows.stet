@@ -73,6 +73,7 @@ pub view TrialRows(trial: Trial) {
           <strong>{row.name}</strong>" "<small>{row.settings}</small>
         </span>
         "average" => <strong>{row.average}</strong>
+        "difference" => <span class="difference">{row.difference else ""}</span>
         "verdict" => if row.verdict is some(verdict) {
           <span class="is-{verdict.name}">{verdict.label}</span>
         }

@@ -1,5 +1,5 @@
 import test_tabs { BrowserTab, css, open_tab }
-import ../helpers { open_at_start, open_trial, run_for, step, time_shown }
+import ../helpers { open_trial, run_for, step, time_shown }
 
 with test_tabs
 
@@ -95,6 +95,7 @@ test "rivals live through changes to the services and the costs" {
   expect cells(tab, 6)[..2].map(it => Text(it.cut(' ').0)) == ["1", "1"]
   expect cells(tab, 8)[1..3] == ["$0.00 ± $0.00", "+$9.36 ± $8.83"]
   expect cells(tab, 9)[1..3] == ["No clear difference", "Dearer"]
+  expect tab.has_text(css(".why"), "Nobody differs")
 }
 
 test "my own widest range moves only the console, whose row says so" {
@@ -109,6 +110,8 @@ test "my own widest range moves only the console, whose row says so" {
     "Rival A Widest range 20%",
     "Rival B Widest range 50%",
   ]
+  expect tab.texts(css(".contrasts tbody tr > :first-child"))
+    == ["No. 20, Tomas Abbott", "No. 50, Chen Kowalski"]
 }
 
 // All that's drawn outside the trial's own panel, at three moments in a troubled run.
@@ -136,7 +139,7 @@ test "the rows fit a tablet and a laptop, and on a phone each figure has its lab
   set_time_limit(120s)
   tab = open_trial([5, 50, 20], without: ["Rival C without building details"])
   run_for(tab, 80)
-  for width in [360, 769, 1220, 1280] {
+  for width in [360, 769, 900, 1220, 1280] {
     tab.resize(width, 800)
     expect not tab.overflows_horizontally(css("html"))
     expect not tab.overflows_horizontally(css(".trial-rows"))
