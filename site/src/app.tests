@@ -29,6 +29,14 @@ test "the guide says who is counted, and what the console is compared with" {
   expect guide.contains("goes off before it has answered, they're referred then, and the fees")
 }
 
+test "the guide explains trials" {
+  tab = open_tab("/")
+  tab.click("How it works")
+  guide = tab.texts(css("dialog p")).join(" ")
+  expect tab.texts(css("dialog h3")).has("Trials")
+  expect guide.contains("With fewer than 30 counted") and guide.contains("nothing is projected")
+}
+
 test "keys step, pause and pick a scenario" {
   tab = open_at_start()
   tab.press("s")

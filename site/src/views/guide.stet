@@ -4,6 +4,7 @@ import icons { Icon }
 import extra/data_table { column }
 import widgets/dialog
 import ../rules/applicants { least_patience, most_patience }
+import ../rules/differences { least_for_verdict }
 import ../rules/lookups { Grade, Lookup, answer_name, worst_grade }
 import ../rules/rating { cents_per_thousand, loading, minimum_premium }
 import ../words/figures { money, money_with_cents }
@@ -34,6 +35,7 @@ pub view Guide(children: view(), on.close) {
     </header>
     <Pricing/>
     <Deciding/>
+    <Trials/>
     <h3>"Keys"</h3>
     children()
     <p>"While the chart has the focus, the left and right arrow keys read earlier moments."</p>
@@ -89,6 +91,42 @@ view Deciding() {
     "finished each. Where the console finishes first, the rest of the wait is counted as if the "
     "services will stay as they are, and corrected as the clock runs if they don't. Points that "
     "are already on the chart stay as they were."
+  </p>
+}
+
+view Trials() {
+  <h3>"Trials"</h3>
+  <p>
+    "A trial tries up to three rivals on the console's own applicants. A rival is the same console, "
+    "and keeps the same three rules, with its own widest range. It treats any lookup that it does "
+    "without as switched off, which shows whether that lookup earns its fee."
+  </p>
+  <p>
+    "Each rival serves each applicant from their arrival, with the same patience and the same luck "
+    "on each call. It lives through your changes to the services and the two costs, but your own "
+    "widest range moves only the console. No answers are shared, and a trial changes nothing in "
+    "the totals, the board, the chart or the finished cases."
+  </p>
+  <p>
+    "“Start trial” enters everyone who arrives from then on. “Stop trial” enters nobody else, and "
+    "those already in still finish. “Clear trial” and “Start over” drop the trial and keep the "
+    "rivals, which can then be edited again."
+  </p>
+  <p>
+    "Applicants are counted in order of arrival, once every row has really finished with them. So "
+    "every row covers the same people, and nothing is projected or corrected. In every row, a "
+    "referral or a lost customer is priced at the costs in force when the console finished."
+  </p>
+  <p>
+    "A row's difference is its average cost per applicant, less the console's. With fewer than "
+    "{least_for_verdict} counted, it's too early to say what that means. From then on it has a "
+    "margin for luck: twice the sample standard deviation of the applicants' differences, divided "
+    "by the square root of their number. A row is cheaper or dearer only if its difference is "
+    "further from zero than the margin."
+  </p>
+  <p>
+    "To see why, pick a rival under “Biggest differences”. That lists the five applicants whose "
+    "cost differs most from the console's, and either ending opens in “Up close”."
   </p>
 }
 
