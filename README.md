@@ -83,10 +83,11 @@ console decides, and nothing in the totals, the board, the chart or "Finished ca
   that held when it finished.
 - **Change the policy:** how wide a range may be quoted on, and what a referral or a lost customer
   costs. Start over sends the same applicants again, so that two policies can be compared.
+- **Run a trial** to compare policies side by side, or to see whether a lookup earns its fee.
 - **Read the cost** in the totals, the chart and the list of finished cases. Point at the chart, or
   focus it and use the arrow keys, to read an earlier moment.
 
-"How it works" has the rate card, how the totals are counted, and the keys.
+"How it works" has the rate card, how the totals are counted, how trials work, and the keys.
 
 ## The rules, and what's proved
 
@@ -136,6 +137,28 @@ and that a quote is allowed whenever eligibility is sure and the range is narrow
   lookup cost for them.
 - The records behind "Finished cases" are the latest 200, each with its own costs.
 
+**So is a trial's counting,** as claims on `Trial` and its parts:
+
+- Every row covers the same applicants, each once, in order of arrival, and only once every row has
+  finished with them. Nobody who could be counted is left waiting, a stopped trial enters nobody,
+  and what's been counted for an applicant never changes.
+- Each row's totals, largest mispricing and sums of differences come from its own endings for those
+  applicants, at the costs in force when the console finished each. A rival's list is the five that
+  differ most, in order, without anyone who cost the same.
+- A rival's case is a `Case`, so it keeps the three rules. It's given the same applicant as the
+  console, the trial's services and costs, and its own widest range. It never buys a lookup that it
+  does without.
+- A rival that's set as the console is opens the same case, and each tick changes both alike. That
+  the two are moved on in step, and so end with the same figures, is only tested.
+- It's "Too early to say" just while fewer than 30 are counted. A row is never "Cheaper" unless it
+  cost less, or "Dearer" unless it cost more. The averages, the margin, and whether a difference
+  clears it are only tested.
+
+A trial is only given the simulation to read, so the compiler sees to it that the trial changes
+nothing there. That the page runs it at every tick with your settings, that its console row matches
+the books, and that the rest of the page reads the same with and without one, are only tested. A
+generated test checks every row at every tick against a plain model, through twelve changes.
+
 **So are two choices of words,** in `words/story.stet`: which reason a referral is given, and when a
 screen reader is to say "Ineligible" or "May be ineligible". That a referral did beat the quote, and
 the reasons for not buying a lookup, are only tested.
@@ -151,8 +174,8 @@ The proofs have limits:
   after it's been written off, and a call that's under way may be too slow to finish.
 - Apart from an offer, they're about calls that return. An overflow, or a `panic` in the code, is
   caught at run time, and tests look for those.
-- They end at `Simulation`, which is proved to hand each case the settings that it's given. That the
-  page passes it yours, and shows its figures and each "or ineligible", is tested.
+- They end at `Simulation` and `Trial`, which are proved to hand on the settings that they're given.
+  That the page passes them yours, and shows their figures and each "or ineligible", is tested.
 
 **Only tested:** that the console picks a good move from among the allowed ones, and that the record
 shows the moves that it weighed and the one that it made. So too that a quote is the weighted
@@ -177,6 +200,12 @@ lookup, in the total and on the chart, against a plain model through twenty such
   case's line goes after five seconds, which leaves time to read how it ended.
 - A change to a service takes effect at the clock's next tick, 0.1 s later. A customer whose
   patience runs out on that tick is lost, both by the console and by "buying every lookup".
+- A new rival begins at 20%, and does without nothing. When one is removed, those after it move up a
+  letter. A stopped trial can't be resumed, and has to be cleared before another starts.
+- The console's row gives its widest range now, and also the lowest and highest that it had in the
+  trial, if they differ from that.
+- "Biggest differences" begins on rival A. If "Up close" has a rival's case when the trial is
+  cleared, it goes back to following new arrivals.
 - The page opens two minutes into a calm run. Nothing is saved between visits.
 - All the prices, fees and people are made up.
 
@@ -184,12 +213,12 @@ lookup, in the total and on the chart, against a plain model through twenty such
 
 | In `site/src` | |
 |-|-|
-| `rules/` | The rate card, ranges, planner, cases and their shadows, books and proofs, with no vars or views |
+| `rules/` | The rate card, ranges, planner, cases and their shadows, books, trials and proofs, with no vars or views |
 | `words/` | Plain functions that put cases and decisions into words |
 | `session.stet` | The page's state and its clock |
 | `views/` | A file for each part of the screen, with its styles and page tests |
 
-The page uses Stet's look, icons, data table, dialog, tooltips and shortcuts. It leaves out panes,
-because the columns rearrange themselves for narrow screens, and tabs, because a change and its
-effect need to be in view together. It has no toasts, since every change shows where it's made. The
-two charts are SVG, as this copy of Stet has no part for charts.
+The page uses Stet's look, icons, data table, dialog, tabs, tooltips and shortcuts. It leaves out
+panes, because the columns rearrange themselves for narrow screens. Tabs only pick a rival, because
+elsewhere a change and its effect need to be in view together. It has no toasts, since every change
+shows where it's made. The two charts are SVG, as this copy of Stet has no part for charts.
