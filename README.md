@@ -145,9 +145,9 @@ and that a quote is allowed whenever eligibility is sure and the range is narrow
 - Each row's totals, largest mispricing and sums of differences come from its own endings for those
   applicants, at the costs in force when the console finished each. A rival's list is the five that
   differ most, in order, without anyone who cost the same.
-- A rival's case is a `Case`, so it keeps the three rules. It's given the same applicant as the
-  console, the trial's services and costs, and its own widest range. It never buys a lookup that it
-  does without.
+- A rival's case is a `Case`, so it keeps the three rules. It has the same applicant as the console,
+  the services and costs that the trial is given, and its own widest range. It never buys a lookup
+  that it does without.
 - A rival that's set as the console is opens the same case, and each tick changes both alike. That
   the two are moved on in step, and so end with the same figures, is only tested.
 - It's "Too early to say" just while fewer than 30 are counted. A row is never "Cheaper" unless it
