@@ -78,7 +78,10 @@ pub fn open_trial(ranges: [Int], without: List<Text> = []) -> BrowserTab {
   tab.click("Everything slow")
   if ranges.size == 1 { tab.click("Remove rival B") }
   if ranges.size == 3 { tab.click("Add a rival") }
-  for i, range in ranges { tab.type("Rival {["A", "B", "C"][i]} widest range", "{range}") }
+  for i, range in ranges {
+    tab.type("Rival {["A", "B", "C"][i]} widest range", "{range}")
+  }
+
   for label in without { tab.click(label) }
   tab.click("Start trial")
   tab

@@ -35,7 +35,12 @@ pub var is_following = true
 
 // Whose the inspected case is, if it was picked from a trial.
 pub var inspected_side: Side? = none
-pub live inspected_rival: Rival? = if @inspected_side is some(:rival(_, rival)) { rival } else { none }
+
+pub live inspected_rival: Rival? = if @inspected_side is some(:rival(_, rival)) {
+  rival
+} else {
+  none
+}
 
 // How long the inspected case has been over. While following, it gives way after `reading_time`.
 var time_since_end: Millis = 0

@@ -28,7 +28,9 @@ view Line(case: Case) {
   <button
     class="plain line"
     class.open={case.is_open()}
-    aria-pressed={session.inspected?.applicant.id == case.applicant.id and session.inspected_rival is none}
+    aria-pressed={
+      session.inspected?.applicant.id == case.applicant.id and session.inspected_rival is none
+    }
     on.click={session.inspect(case.applicant.id)}
   >
     <span class="who">

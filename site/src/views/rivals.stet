@@ -61,9 +61,10 @@ view RivalControls(place: Int, rival: Rival, on.change: Rival) {
           aria-label="{@name} without {lookup.title.lower_ascii()}"
           checked={rival.does_without.get(lookup)}
           disabled={@is_locked}
-          on.change={
-            on.change(Rival { ..rival, does_without: rival.does_without.replacing(lookup, checked) })
-          }
+          on.change={on.change(Rival {
+            ..rival,
+            does_without: rival.does_without.replacing(lookup, checked),
+          })}
         />
         "Without {lookup.title.lower_ascii()}"
       </label>
