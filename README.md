@@ -19,6 +19,29 @@ services. It runs in the browser with no server. It's written in Stet, whose pag
   seconds, however many cases are open. Every open case is on the board, which keeps its eight
   lines, adds more while all are busy, and goes back to eight once the trouble has passed.
 
+## The longest wait
+
+"Longest wait", in the Policy panel, promises customers an answer within a whole number of seconds,
+from 3 to 30. The far end of its slider is "No limit", which is how the page opens and what Reset
+goes back to. Start over keeps the setting.
+
+- **Time's up.** When a case has waited that long, the console quotes or refers on what it knows,
+  whichever it expects to cost less. A quote still has to be allowed. Calls that are under way are
+  dropped, and paid for. An answer that comes on that very tick counts, and a customer whose patience
+  runs out on it is lost.
+- **A change** applies from the next tick, to open cases too, so one that has already waited longer
+  ends then. Finished cases stay as they are.
+- **In "How it decided",** a decision that's made at or past the longest wait is headed "Time's up",
+  even if an answer has just come. It weighs neither asking nor waiting, and a referral keeps its
+  usual reasons.
+- **Nothing is bought that would come too late,** since it couldn't affect the outcome. If a
+  service's quickest call, at 60% of its delay, would end after the longest wait, it "can't answer
+  in time". So a case may end well before the longest wait, or at once.
+- **Rivals** live through your longest wait. Buying every lookup has no limit.
+
+After any tick, no case that has waited the longest wait is still open, whether it's the console's
+or a rival's. With no limit, the setting changes no decision and no figure.
+
 ## Buying every lookup
 
 The console is compared with the obvious policy, which lives through the same trouble for each
@@ -51,9 +74,9 @@ console decides, and nothing in the totals, the board, the chart or "Finished ca
   else, and those already in still finish and are counted. "Clear trial" and Start over drop the
   trial and keep the rivals.
 - **The same trouble.** A rival serves each applicant from their arrival, with the same patience and
-  the same luck on each call. It lives through your changes to the services and the two costs, but
-  not to your own widest range. Nobody shares answers. So a rival that's set as the console is has
-  exactly the console's figures.
+  the same luck on each call. It lives through your changes to the services, the two costs and the
+  longest wait, but not to your own widest range. Nobody shares answers. So a rival that's set as
+  the console is has exactly the console's figures.
 - **Counting.** The rows are the console, each rival, and buying every lookup. Applicants are
   counted in order of arrival, once every row has really finished with them and with everyone before
   them. So all rows cover the same applicants, each once, nothing is projected, and what's been
@@ -81,8 +104,9 @@ console decides, and nothing in the totals, the board, the chart or "Finished ca
   up but can't answer in time. A referral says "price too uncertain" only if the range was too wide
   to quote on, and "cheaper than quoting" if a quote was allowed. A finished case keeps the reasons
   that held when it finished.
-- **Change the policy:** how wide a range may be quoted on, and what a referral or a lost customer
-  costs. Start over sends the same applicants again, so that two policies can be compared.
+- **Change the policy:** how wide a range may be quoted on, what a referral or a lost customer
+  costs, and the longest wait. Start over sends the same applicants again, so that two policies can
+  be compared.
 - **Run a trial** to compare policies side by side, or to see whether a lookup earns its fee.
 - **Read the cost** in the totals, the chart and the list of finished cases. Point at the chart, or
   focus it and use the arrow keys, to read an earlier moment.
