@@ -24,8 +24,9 @@ pub data Call {
   lasted: Millis = 0,
 }
 
-// `choices` has the move that was made first, and then those that it beat.
-pub data Decision { at: Millis, position: Position, choices: List<Choice> }
+// `choices` has the move that was made first, and then those that it beat. `is_time_up` goes by the
+// longest wait that was set then, which may have been changed since.
+pub data Decision { at: Millis, position: Position, choices: List<Choice>, is_time_up: Bool }
 
 pub type Stage = open | quoted(Dollars) | referred | left
 
@@ -115,7 +116,7 @@ spec fn Case.stands_at(
 ) -> Bool {
   position.known == @known and position.tolerance == policy.tolerance and every lookup: Lookup {
     is_asked = any call in earlier { call.lookup == lookup and call.reply == :pending }
-    position.can_answer.get(lookup) == is_able(services.get(lookup), is_asked, @waited)
+    position.can_answer.get(lookup) == is_able(services.get(lookup), is_asked, @waited, policy)
   }
 }
 
@@ -237,7 +238,9 @@ pub fn Case.advance(edit self, services: Services, policy: Policy) {
   }
 
   has_news = @hear_replies(services)
-  if has_news or @waited % review_interval == 0 { @decide(has_news: has_news) }
+  if has_news or @waited % review_interval == 0 or policy.is_time_up(@waited) {
+    @decide(has_news: has_news)
+  }
 }
 
 // Returns whether any call ended.
@@ -287,7 +290,12 @@ fn Case.decide(edit self, has_news: Bool = false) {
     :refer => @stage = :referred
   }
 
-  @decisions.push(Decision { at: @waited, position, choices })
+  @decisions.push(Decision {
+    at: @waited,
+    position,
+    choices,
+    is_time_up: @policy.is_time_up(@waited),
+  })
 }
 
 fn buy(lookups: [Lookup], position: Position, now: Millis, id: Int, earlier: [Call]) -> List<Call> {

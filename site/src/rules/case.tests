@@ -2,7 +2,12 @@ import ./applicants { Era, Form, History, Setting, applicant }
 import ./helpers { by_the_river, finish, finished, flood_service }
 import ./lookups { grades }
 import ./planner { Move }
+import ./policy { LongestWait }
+import ./scenarios { Scenario }
 import ./services { Service, healthy }
+
+// Applicant 1's first call for the flood risk takes 4.0 s.
+const answers_at_four = flood_service(Service { delay: 4_800 })
 
 fn moves(case: Case) -> List<Move> { case.decisions.map(decision => decision.choices[0].move) }
 
@@ -53,6 +58,39 @@ test "a customer leaves when their patience runs out" {
   expect case.stage == :left and case.waited == 4_100
 }
 
+test "at the longest wait, the call that's under way is dropped, and the case ends" {
+  case = finished(by_the_river(1), services: answers_at_four, policy: Policy { longest_wait: 3 })
+  expect case.stage == :referred and case.waited == 3_000
+  expect case.calls.map(call => call.reply) == [Reply.pending]
+}
+
+test "an answer that comes on the last tick counts" {
+  case = finished(by_the_river(1), services: answers_at_four, policy: Policy { longest_wait: 4 })
+  expect case.stage == :quoted(1_296) and case.waited == 4_000
+  expect case.decisions.map(decision => decision.is_time_up) == [false, true]
+}
+
+test "a customer whose patience runs out on the last tick is lost, and a tick later they aren't" {
+  (patience, stage) = each((3_900, Stage.left), (4_000, Stage.quoted(1_296)))
+  person = by_the_river(1, patience: patience)
+  case = finished(person, services: answers_at_four, policy: Policy { longest_wait: 4 })
+  expect case.stage == stage and case.waited == 4_000
+}
+
+test "a case that's already past a new longest wait ends at the next tick, between reviews too" {
+  var case = Case(by_the_river(1), answers_at_four, Policy {})
+  for _ in 0..32 { case.advance(answers_at_four, Policy {}) }
+  case.advance(answers_at_four, Policy { longest_wait: 3 })
+  expect case.stage == :referred and case.waited == 3_300
+}
+
+test "a longest wait that's lifted in time ends nothing" {
+  var case = Case(by_the_river(1), answers_at_four, Policy { longest_wait: 3 })
+  for _ in 0..29 { case.advance(answers_at_four, Policy { longest_wait: 3 }) }
+  finish(edit case, answers_at_four)
+  expect case.stage == :quoted(1_296) and not case.decisions.any(it => it.is_time_up)
+}
+
 test "applicants with the same form are treated alike until an answer differs or one leaves" (
   id: u16,
   other: u8,
@@ -97,15 +135,20 @@ fn homes_left(case: Case, at: Millis) -> List<Home> {
     .map(risk => Home { risk, price: full_price(form.value, risk) })
 }
 
+// How common a home is, relative to the others.
+fn share(home: Home) -> Int {
+  parts = Lookup.all.map(it => [8, 5, 3, 2][home.risk.get(it)])
+  parts[0] * parts[1] * parts[2]
+}
+
 // The quote for someone whose home is one of these, or none for a referral.
 fn plain_quote(homes: [Home], policy: Policy) -> Dollars? {
   var prices = List<Dollars>(), total = 0, weight = 0
   for home in homes {
     price = try home.price
-    share = Lookup.all.map(it => [8, 5, 3, 2][home.risk.get(it)])
     prices.push(price)
-    total += price * share[0] * share[1] * share[2]
-    weight += share[0] * share[1] * share[2]
+    total += price * share(home)
+    weight += share(home)
   }
 
   if (try prices.max()) * 100 > (try prices.min()) * (100 + policy.tolerance) { return none }
@@ -120,8 +163,12 @@ fn was_under_way(case: Case, lookup: Lookup, at: Millis) -> Bool {
   )
 }
 
+// With no limit, it's later than anyone stays.
+fn deadline(policy: Policy) -> Millis { (policy.longest_wait else 99) * 1_000 }
+
 // The lookups that rule 2 allowed at this time.
 fn worth_buying(case: Case, at: Millis, services: Services, policy: Policy) -> List<Lookup> {
+  if at >= deadline(policy) { return [] }
   homes = homes_left(case, at)
   able = Lookup.all.filter(lookup => {
     service = services.get(lookup)
@@ -173,6 +220,7 @@ test "the rules hold as services and settings change" (
   for decision in case.decisions {
     (services, policy) = if decision.at <= changed { first } else { then }
     expect considered(decision) == worth_buying(case, decision.at, services, policy)
+    expect decision.is_time_up == (decision.at >= deadline(policy))
   }
 
   for call in case.calls {
@@ -204,5 +252,36 @@ test "whatever the form, nothing is bought when an outage forces a referral anyw
     if form.knowledge().spans.get(down).worst == 3 {
       expect case.stage == :referred and case.calls.is_empty()
     }
+  }
+}
+
+test "once time is up, a case ends at that tick, by the cheaper of a quote and a referral" (
+  id: u16,
+  opening: Scenario,
+  policy: Policy,
+  seconds: LongestWait,
+  ticks: u8,
+) {
+  (services, unlimited) = (opening.services(), Policy { ..policy, longest_wait: none })
+  var case = Case(applicant(id), services, unlimited)
+  for _ in 0..ticks { case.advance(services, unlimited) }
+  if not case.is_open() { return }
+  due = max(seconds * 1_000, case.waited + 100)
+  finish(edit case, services, policy: Policy { ..policy, longest_wait: seconds })
+  expect case.waited <= due
+  if case.waited < due or case.stage == :left { return }
+
+  homes = homes_left(case, due)
+  weighed = case.latest_decision().choices.map(choice => choice.move)
+  price = plain_quote(homes, policy) else {
+    expect case.stage == :referred and weighed == [Move.refer]
+    return
+  }
+
+  errors = homes.sum(home => ((home.price else panic("it's eligible")) - price).abs() * share(home))
+  if errors <= policy.referral_cost * homes.sum(share) {
+    expect case.stage == :quoted(price) and weighed == [Move.quote(price), Move.refer]
+  } else {
+    expect case.stage == :referred and weighed == [Move.refer, Move.quote(price)]
   }
 }

@@ -29,13 +29,17 @@ pub fn by_the_river(flood: Grade, patience: Patience = 45_000, id: Int = 1) -> A
 
 pub fn flood_service(service: Service) -> Services { healthy.replacing(:flood, service) }
 
-pub fn finish(edit case: Case, services: Services) {
-  while case.is_open() { case.advance(services, Policy {}) }
+pub fn finish(edit case: Case, services: Services, policy: Policy = Policy {}) {
+  while case.is_open() { case.advance(services, policy) }
 }
 
-pub fn finished(applicant: Applicant, services: Services = healthy) -> Case {
-  var case = Case(applicant, services, Policy {})
-  finish(edit case, services)
+pub fn finished(
+  applicant: Applicant,
+  services: Services = healthy,
+  policy: Policy = Policy {},
+) -> Case {
+  var case = Case(applicant, services, policy)
+  finish(edit case, services, policy: policy)
   case
 }
 

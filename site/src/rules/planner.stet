@@ -23,20 +23,26 @@ pub type Move = ask(List<Lookup>) | wait(List<Lookup>) | quote(Dollars) | refer
 pub data Choice { move: Move, expected_cost: F64 }
 
 // A service counts as able to answer if it's up, and either it's working on a call, or its quickest
-// call, at 60% of its delay, would end before the most patient customer leaves at 45 seconds.
-pub spec fn is_able(service: Service, is_asked: Bool, waited: Millis) -> Bool {
+// call, at 60% of its delay, would end before the most patient customer leaves at 45 seconds. None
+// can once the case has waited the longest wait.
+pub spec fn is_able(service: Service, is_asked: Bool, waited: Millis, policy: Policy) -> Bool {
+  if policy.longest_wait is some(seconds) and waited >= seconds * 1_000 { return false }
   not service.is_down and (is_asked or waited + service.delay * 60 / 100 < 45_000)
 }
 
 pub fn Situation.position(self) -> Position {
   claim result.known == @known and result.tolerance == @policy.tolerance
   claim every lookup: Lookup {
-    result.can_answer.get(lookup) == is_able(@services.get(lookup), @is_asked(lookup), @waited)
+    result.can_answer.get(lookup)
+      == is_able(@services.get(lookup), @is_asked(lookup), @waited, @policy)
   }
 
-  // However slow it is, a service that's up is never written off in a case's first 27 seconds.
+  // However slow it is, a service that's up is never written off in a case's first 27 seconds,
+  // unless the time is up.
   claim every lookup: Lookup {
-    if @waited < 27_000 and not @services.get(lookup).is_down { result.can_answer.get(lookup) }
+    if @waited < 27_000 and not @policy.is_time_up(@waited) and not @services.get(lookup).is_down {
+      result.can_answer.get(lookup)
+    }
   }
 
   can_answer = per_lookup(lookup => @can_answer(lookup))
@@ -44,6 +50,8 @@ pub fn Situation.position(self) -> Position {
 }
 
 fn Situation.can_answer(self, lookup: Lookup) -> Bool {
+  // With nothing to ask or wait for, the only moves left are to quote and to refer.
+  if @policy.is_time_up(@waited) { return false }
   service = @services.get(lookup)
   not service.is_down and (@is_asked(lookup) or @waited < most_patience - service.fastest())
 }

@@ -30,7 +30,7 @@ pub fn Rival.services(self, real: Services) -> Services {
   })
 }
 
-// A rival has the analyst's two costs, and its own widest range.
+// A rival has the analyst's two costs and longest wait, and its own widest range.
 pub fn Rival.policy(self, analysts: Policy) -> Policy {
   Policy { ..analysts, tolerance: @tolerance }
 }
