@@ -116,7 +116,9 @@ spec fn Case.stands_at(
 ) -> Bool {
   position.known == @known and position.tolerance == policy.tolerance and every lookup: Lookup {
     is_asked = any call in earlier { call.lookup == lookup and call.reply == :pending }
-    position.can_answer.get(lookup) == is_able(services.get(lookup), is_asked, @waited, policy)
+    is_known = @known.spans.get(lookup).is_known()
+    position.can_answer.get(lookup)
+      == is_able(services.get(lookup), is_asked, is_known, @waited, policy)
   }
 }
 

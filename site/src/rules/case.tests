@@ -91,6 +91,37 @@ test "a longest wait that's lifted in time ends nothing" {
   expect case.stage == :quoted(1_296) and not case.decisions.any(it => it.is_time_up)
 }
 
+test "a lookup is only bought if its quickest call would end by the longest wait" {
+  policy = Policy { longest_wait: 3 }
+  just_in_time =
+    finished(by_the_river(1), services: flood_service(Service { delay: 5_000 }), policy: policy)
+  expect just_in_time.calls.size == 1 and just_in_time.waited == 3_000
+  too_slow =
+    finished(by_the_river(1), services: flood_service(Service { delay: 5_500 }), policy: policy)
+  expect too_slow.calls.is_empty() and too_slow.waited == 0 and too_slow.stage == :referred
+}
+
+test "a failed call isn't bought again when there's no time left for it" {
+  flaky = flood_service(Service { delay: 3_000, failure_percent: 50 })
+  cases = List.filled_by(
+    20,
+    id => finished(by_the_river(1, id: id), services: flaky, policy: Policy { longest_wait: 3 }),
+  )
+  expect cases.any(case => case.calls[0].reply == :failed and case.waited < 3_000)
+
+  // No call can fail before 1.8 s, and no other can answer in the 1.2 s that's left.
+  expect cases.all(case => case.calls.size == 1)
+}
+
+test "nothing is bought when a service that's too slow for the longest wait forces a referral" {
+  form = Form { value: 500, setting: :riverside, era: :modern, history: :switching }
+  person = Applicant(1, form, Risk { flood: 1, building: 0, claims: 0 }, 45_000)
+  slow = flood_service(Service { delay: 9_000 })
+  expect Case(person, slow, Policy { longest_wait: 6 }).is_open()
+  case = Case(person, slow, Policy { longest_wait: 5 })
+  expect case.stage == :referred and case.calls.is_empty()
+}
+
 test "applicants with the same form are treated alike until an answer differs or one leaves" (
   id: u16,
   other: u8,
@@ -172,8 +203,9 @@ fn worth_buying(case: Case, at: Millis, services: Services, policy: Policy) -> L
   homes = homes_left(case, at)
   able = Lookup.all.filter(lookup => {
     service = services.get(lookup)
+    soonest = at + service.delay * 6 / 10
     not service.is_down
-      and (was_under_way(case, lookup, at) or at + service.delay * 6 / 10 < 45_000)
+      and (was_under_way(case, lookup, at) or (soonest < 45_000 and soonest <= deadline(policy)))
   })
 
   // How each home's case would end, once every service that's able to has answered.

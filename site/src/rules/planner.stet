@@ -23,24 +23,40 @@ pub type Move = ask(List<Lookup>) | wait(List<Lookup>) | quote(Dollars) | refer
 pub data Choice { move: Move, expected_cost: F64 }
 
 // A service counts as able to answer if it's up, and either it's working on a call, or its quickest
-// call, at 60% of its delay, would end before the most patient customer leaves at 45 seconds. None
-// can once the case has waited the longest wait.
-pub spec fn is_able(service: Service, is_asked: Bool, waited: Millis, policy: Policy) -> Bool {
-  if policy.longest_wait is some(seconds) and waited >= seconds * 1_000 { return false }
-  not service.is_down and (is_asked or waited + service.delay * 60 / 100 < 45_000)
+// call, at 60% of its delay, would end before the most patient customer leaves at 45 seconds. If
+// its answer is still missing, that call also has to end by the longest wait. None can answer once
+// the case has waited that long.
+pub spec fn is_able(
+  service: Service,
+  is_asked: Bool,
+  is_known: Bool,
+  waited: Millis,
+  policy: Policy,
+) -> Bool {
+  soonest = waited + service.delay * 60 / 100
+  not service.is_down
+    and (is_asked or soonest < 45_000)
+    and if policy.longest_wait is some(seconds) {
+      waited < seconds * 1_000 and (is_asked or is_known or soonest <= seconds * 1_000)
+    } else {
+      true
+    }
 }
 
 pub fn Situation.position(self) -> Position {
   claim result.known == @known and result.tolerance == @policy.tolerance
   claim every lookup: Lookup {
+    is_known = @known.spans.get(lookup).is_known()
     result.can_answer.get(lookup)
-      == is_able(@services.get(lookup), @is_asked(lookup), @waited, @policy)
+      == is_able(@services.get(lookup), @is_asked(lookup), is_known, @waited, @policy)
   }
 
   // However slow it is, a service that's up is never written off in a case's first 27 seconds,
-  // unless the time is up.
+  // unless the longest wait is less than 18 seconds away.
   claim every lookup: Lookup {
-    if @waited < 27_000 and not @policy.is_time_up(@waited) and not @services.get(lookup).is_down {
+    if @waited < 27_000
+        and @policy.has_time_for(@waited + 18_000)
+        and not @services.get(lookup).is_down {
       result.can_answer.get(lookup)
     }
   }
@@ -53,7 +69,11 @@ fn Situation.can_answer(self, lookup: Lookup) -> Bool {
   // With nothing to ask or wait for, the only moves left are to quote and to refer.
   if @policy.is_time_up(@waited) { return false }
   service = @services.get(lookup)
-  not service.is_down and (@is_asked(lookup) or @waited < most_patience - service.fastest())
+  soonest = @waited + service.fastest()
+
+  // An answer that's known can't be late, and writing it off would add an idle line to the record.
+  is_in_time = @known.spans.get(lookup).is_known() or @policy.has_time_for(soonest)
+  not service.is_down and (@is_asked(lookup) or (soonest < most_patience and is_in_time))
 }
 
 // Whether the rules allow this move.

@@ -20,3 +20,8 @@ pub data Policy {
 pub fn Policy.is_time_up(self, waited: Millis) -> Bool {
   @longest_wait is some(seconds) and waited >= seconds * 1_000
 }
+
+// Whether an answer that came after this wait would count. One on the very last tick does.
+pub fn Policy.has_time_for(self, wait: Millis) -> Bool {
+  if @longest_wait is some(seconds) { wait <= seconds * 1_000 } else { true }
+}

@@ -123,8 +123,9 @@ test "the reason for not buying a lookup keeps up with its service, while others
 fn blames_rightly(case: Case, services: Services) -> Bool {
   Lookup.all.filter(lookup => case.calls.all(call => call.lookup != lookup)).all(lookup => {
     (service, text) = (services.get(lookup), lookup_news(case, lookup).text)
-    is_too_slow = case.waited + service.delay * 6 / 10 >= 45_000
-      or (case.policy.longest_wait is some(limit) and case.waited >= limit * 1_000)
+    soonest = case.waited + service.delay * 6 / 10
+    is_too_slow =
+      soonest >= 45_000 or (case.policy.longest_wait is some(limit) and soonest > limit * 1_000)
     match text {
       // These two hold whatever the service is doing.
       "Known from the form" | "Not bought: no answer would change the price" => true
