@@ -1,7 +1,7 @@
 // The analyst's controls over the services and the console's policy.
 import ./lookup_mark { LookupIcon }
 import ../rules/lookups { Lookup }
-import ../rules/policy { Policy }
+import ../rules/policy { LongestWait, Policy }
 import ../rules/scenarios { Scenario }
 import ../rules/services { Service }
 import ../session
@@ -70,6 +70,9 @@ view ServiceControls(lookup: Lookup, service: Service, on.change: Service) {
   </div>
 }
 
+// The slider for the longest wait has one more notch, past the most seconds that can be set.
+const no_limit_notch = 31
+
 pub view PolicyPanel() {
   live policy = session.policy
 
@@ -105,6 +108,14 @@ pub view PolicyPanel() {
       max="600"
       step="10"
       on.slide={session.set_policy(Policy { ..@policy, lost_customer_cost: value })}
+    />
+    <Slider
+      label="Longest wait"
+      amount={@policy.longest_wait else no_limit_notch}
+      shown={if @policy.longest_wait is some(limit) { "{limit} s" } else { "No limit" }}
+      min="3"
+      max={no_limit_notch}
+      on.slide={session.set_policy(Policy { ..@policy, longest_wait: LongestWait.of(value) })}
     />
   </section>
 }

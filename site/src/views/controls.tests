@@ -1,4 +1,4 @@
-import test_tabs { css, open_tab }
+import test_tabs { BrowserTab, css, open_tab }
 import ../helpers { open_at_start, step }
 
 with test_tabs
@@ -56,7 +56,29 @@ test "the policy can be changed to its limits, and reset" {
   tab.type("Widest range to quote on", "50")
   tab.type("Cost of a referral", "10")
   tab.type("Cost of a lost customer", "600")
-  expect tab.texts(css(".policy .amount")) == ["50%", "$10", "$600"]
+  tab.type("Longest wait", "3")
+  expect tab.texts(css(".policy .amount")) == ["50%", "$10", "$600", "3 s"]
   tab.click("Reset")
-  expect tab.texts(css(".policy .amount")) == ["20%", "$80", "$180"]
+  expect tab.texts(css(".policy .amount")) == ["20%", "$80", "$180", "No limit"]
+}
+
+fn longest_wait(tab: BrowserTab) -> Text { tab.texts(css(".policy .amount"))[3] }
+
+test "the longest wait opens with no limit, outlasts Start over, and is cleared by Reset" {
+  tab = open_tab("/")
+  expect longest_wait(tab) == "No limit" and tab.value("Longest wait") == "31"
+  tab.type("Longest wait", "8")
+  tab.click("Start over")
+  expect longest_wait(tab) == "8 s" and tab.value("Longest wait") == "8"
+  tab.click("Reset")
+  expect longest_wait(tab) == "No limit" and tab.value("Longest wait") == "31"
+}
+
+test "the longest wait goes from 3 to 30 seconds, and one notch further is no limit" {
+  tab = open_tab("/")
+  expect (tab.attribute("Longest wait", "min"), tab.attribute("Longest wait", "max")) == ("3", "31")
+  tab.type("Longest wait", "30")
+  expect tab.attribute("Longest wait", "aria-valuetext") == "30 s"
+  tab.type("Longest wait", "31")
+  expect tab.attribute("Longest wait", "aria-valuetext") == "No limit" and tab.is_disabled("Reset")
 }

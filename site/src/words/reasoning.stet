@@ -8,6 +8,7 @@ import ../rules/relevance { Position }
 // What had just happened when the console made this decision.
 pub fn prompt(case: Case, decision: Decision) -> Text {
   if decision.at == 0 { return "The form arrives" }
+  if decision.is_time_up { return "Time's up" }
   news = case.calls
     .filter(call => call.reply != :pending and call.started + call.lasted == decision.at)
     .map(call => "{call.lookup.title} {call.reply.name}")
