@@ -317,3 +317,28 @@ test "once time is up, a case ends at that tick, by the cheaper of a quote and a
     expect case.stage == :referred and weighed == [Move.refer, Move.quote(price)]
   }
 }
+
+fn first_six_hundred(scenario: Scenario, policy: Policy = Policy {}) -> List<Case> {
+  List.filled_by(
+    600,
+    i => finished(applicant(i + 1), services: scenario.services(), policy: policy),
+  )
+}
+
+test "with no limit, people wait as long as they did before there could be one" {
+  set_time_limit(120s)
+  expect first_six_hundred(:brownout).count(case => case.waited > 10_000) == 249
+  expect first_six_hundred(:flaky_claims).map(case => case.waited / 1_000).max() == 26
+}
+
+test "with a limit, nobody waits longer, and no call is made that would have to come too late" {
+  set_time_limit(120s)
+  (scenario, seconds) =
+    each((Scenario.brownout, 5), (Scenario.brownout, 10), (Scenario.flaky_claims, 4))
+  for case in first_six_hundred(scenario, policy: Policy { longest_wait: seconds }) {
+    expect case.waited <= seconds * 1_000
+    for call in case.calls {
+      expect call.started + scenario.services().get(call.lookup).delay * 6 / 10 <= seconds * 1_000
+    }
+  }
+}

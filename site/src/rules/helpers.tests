@@ -3,7 +3,7 @@ import ./books { Tally }
 import ./case { Case }
 import ./knowledge { Knowledge, Span }
 import ./lookups { Grade, Lookup, PerLookup, Risk }
-import ./policy { Policy }
+import ./policy { LongestWait, Policy }
 import ./rating { HomeValue, is_eligible }
 import ./scenarios { Scenario }
 import ./services { Delay, FailurePercent, Millis, Request, Service, Services, healthy, luck_of }
@@ -105,6 +105,7 @@ pub type Change =
   | failures(Lookup, FailurePercent)
   | scenario(Scenario)
   | policy(Policy)
+  | longest_wait(LongestWait?)
 
 pub fn Settings.apply(edit self, change: Change) {
   now = @services
@@ -116,5 +117,6 @@ pub fn Settings.apply(edit self, change: Change) {
       @services = now.replacing(it, Service { ..now.get(it), failure_percent })
     :scenario(scenario) => @services = scenario.services()
     :policy(policy) => @policy = policy
+    :longest_wait(seconds) => @policy.longest_wait = seconds
   }
 }

@@ -3,6 +3,7 @@ import ./books { Tally }
 import ./differences { Verdict }
 import ./helpers { Change, Settings, plain_yardstick, settings_at }
 import ./lookups { PerLookup, per_lookup }
+import ./policy { LongestWait }
 import ./scenarios { Scenario }
 import ./services { Millis, Service, tick }
 
@@ -211,5 +212,28 @@ test "a rival that's set as the console is has the console's figures, and those 
 
     expect bench.trial.console.totals == booked and bench.trial.standings[1].score.totals == booked
     expect listed(bench.trial.standings[1]).is_empty()
+  }
+}
+
+test "after any tick, nobody who has waited the longest wait is still being served, in any row" (
+  opening: Scenario,
+  rivals: [Rival; 2],
+  changes: [(Change, LongestWait, u8); 8],
+) {
+  set_time_limit(120s)
+  var bench = Bench(rivals)
+  var settings = Settings { services: opening.services(), policy: Policy {} }
+  for (change, seconds, luck) in changes {
+    settings.apply(change)
+    policy = Policy { ..settings.policy, longest_wait: seconds }
+    for _ in 0..=(Int(luck) * 37 + 30) % 80 {
+      now = bench.simulation.now + tick
+      bench.run_to(now, services: settings.services, policy: policy)
+      cases = bench.simulation.lines.map(line => line.case)
+        + bench.trial.waiting.flat_map(it => [it.console] + it.rivals.map(rival => rival.case))
+      for case in cases {
+        if case.is_open() { expect now - arrival(case.applicant.id) < seconds * 1_000 }
+      }
+    }
   }
 }

@@ -1,5 +1,5 @@
 import test_tabs { BrowserTab, css }
-import ../helpers { open_after_trouble, open_at_start, step }
+import ../helpers { open_after_trouble, open_at_start, run_for, step }
 
 with test_tabs
 
@@ -38,6 +38,22 @@ test "starting over clears the totals, and keeps the settings" {
   tab.click("Start over")
   expect tab.texts(css(".totals .figure")) == ["$0.00", "$0", "$0", "$0", "$0"]
   expect tab.texts(css(".health")) == ["Slow", "Down", "Slow"]
+}
+
+test "with no limit, two minutes of slow services cost what they always did" {
+  set_time_limit(120s)
+  tab = open_at_start()
+  tab.click("Everything slow")
+  run_for(tab, 120)
+  expect tab.texts(css(".totals .figure"))[0] == "$43.42"
+}
+
+test "a longest wait that nobody comes near changes no total" {
+  set_time_limit(120s)
+  tab = open_at_start()
+  tab.type("Longest wait", each("30", "31"))
+  run_for(tab, 120)
+  expect tab.texts(css(".totals .figure"))[..2] == ["$21.17", "$994"]
 }
 
 fn against(tab: BrowserTab) -> Text { tab.texts(css(".overall .detail"))[0] }

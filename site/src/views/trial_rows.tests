@@ -98,6 +98,17 @@ test "rivals live through changes to the services and the costs" {
   expect tab.has_text(css(".why"), "Nobody differs")
 }
 
+test "rivals live through my longest wait, and buying every lookup doesn't" {
+  tab = open_trial([0, 50])
+  step(tab, 1)
+  tab.click("Stop trial")
+  step(tab, 7)
+  tab.type("Longest wait", "8")
+  step(tab, 2)
+  expect counting(tab) == "No. 1 is counted, and none are still to be."
+  expect cells(tab, 2) == ["$44.00", "$106.00", "$44.00", "$26.00"]
+}
+
 test "my own widest range moves only the console, whose row says so" {
   set_time_limit(120s)
   tab = open_trial([20, 50])
