@@ -37,6 +37,14 @@ test "the guide explains trials" {
   expect guide.contains("With fewer than 30 counted") and guide.contains("nothing is projected")
 }
 
+test "the guide explains the longest wait" {
+  tab = open_tab("/")
+  tab.click("How it works")
+  guide = tab.texts(css("dialog p")).join(" ")
+  expect tab.texts(css("dialog h3")).has("The longest wait")
+  expect guide.contains("its time's up") and guide.contains("the two costs and the longest wait")
+}
+
 test "keys step, pause and pick a scenario" {
   tab = open_at_start()
   tab.press("s")

@@ -65,6 +65,22 @@ view Deciding() {
     "After each reply, and twice a second in between, it estimates what every allowed move would "
     "cost in fees, mispricing, referrals and lost customers, and makes the cheapest."
   </p>
+  <h3>"The longest wait"</h3>
+  <p>
+    "Set a longest wait, from 3 to 30 seconds, to promise everyone an answer by then. When a case "
+    "has waited that long, its time's up: the console quotes or refers on what it knows, whichever "
+    "it expects to cost less. A quote still has to be allowed. Calls that are under way are dropped, "
+    "and paid for. An answer that comes at that very moment counts, and a customer whose patience "
+    "runs out then is lost."
+  </p>
+  <p>
+    "A change applies to open cases too, so one that has already waited longer ends as soon as the "
+    "clock runs. Finished cases stay as they are. The far end of the slider is “No limit”."
+  </p>
+  <p>
+    "A lookup isn't bought if even its quickest call would come too late, so a case may end well "
+    "before its time is up. Otherwise, the console's estimates don't allow for being cut short."
+  </p>
   <h3>"The totals"</h3>
   <p>
     "A case is counted when it finishes, at the costs in force then. Every call is paid for, even "
@@ -78,7 +94,8 @@ view Deciding() {
   <p>
     "This is what the same applicants would have cost if all three lookups were bought for each. "
     "Those calls last and fail just as the console's would, through every change that you make, "
-    "and one that fails is bought again. The console neither pays for them nor learns from them."
+    "and one that fails is bought again. The console neither pays for them nor learns from them. "
+    "Your longest wait doesn't apply: it still waits for all three."
   </p>
   <p>
     "Someone who arrives while any service is off is referred at once, with no fees. If a service "
@@ -103,9 +120,9 @@ view Trials() {
   </p>
   <p>
     "Each rival serves each applicant from their arrival, with the same patience and the same luck "
-    "on each call. It lives through your changes to the services and the two costs, but your own "
-    "widest range moves only the console. No answers are shared, and a trial changes nothing in "
-    "the totals, the board, the chart or the finished cases."
+    "on each call. It lives through your changes to the services, the two costs and the longest "
+    "wait, but your own widest range moves only the console. No answers are shared, and a trial "
+    "changes nothing in the totals, the board, the chart or the finished cases."
   </p>
   <p>
     "“Start trial” enters everyone who arrives from then on. “Stop trial” enters nobody else, and "
