@@ -122,6 +122,29 @@ spec fn Case.stands_at(
   }
 }
 
+// Nobody is still waiting once they've waited the longest wait.
+pub spec fn Case.keeps_promise_of(self, policy: Policy) -> Bool {
+  if @stage == :open and policy.longest_wait is some(seconds) {
+    @waited < seconds * 1_000
+  } else {
+    true
+  }
+}
+
+// No fee goes on a call that couldn't end by the longest wait, even at its quickest.
+spec fn could_come_in_time(call: Call, services: Services, policy: Policy) -> Bool {
+  some(seconds) = policy.longest_wait else return true
+  call.started + services.get(call.lookup).delay * 60 / 100 <= seconds * 1_000
+}
+
+// A decision is marked just when it's made at or past the longest wait, and then it only weighs
+// quoting and referring.
+spec fn is_timed_by(decision: Decision, policy: Policy) -> Bool {
+  decision.is_time_up == (policy.longest_wait is some(seconds) and decision.at >= seconds * 1_000)
+    and (not decision.is_time_up
+      or every choice in decision.choices { choice.move is :quote(_) | :refer })
+}
+
 // Past the given numbers of old ones, each call and decision is made now, on how things stand. A
 // call starts with no reply.
 spec fn Case.is_newly_judged(
@@ -159,6 +182,9 @@ pub fn Case.new(applicant: Applicant, services: Services, policy: Policy) -> Cas
   claim result.services == services and result.policy == policy
   claim result.is_newly_judged(0, 0, services, policy)
   claim result.is_fairly_priced(policy)
+  claim result.keeps_promise_of(policy)
+  claim every call in result.calls { could_come_in_time(call, services, policy) }
+  claim every decision in result.decisions { is_timed_by(decision, policy) }
 
   // An id would give away the applicant's answers, and how each of their calls is going to go.
   claim never uses applicants.applicant
@@ -227,6 +253,9 @@ pub fn Case.advance(edit self, services: Services, policy: Policy) {
 
   claim @is_newly_judged(old @calls.size, old @decisions.size, services, policy)
   claim if old @is_open() { @is_fairly_priced(policy) }
+  claim @keeps_promise_of(policy)
+  claim every call in @calls[old @calls.size..] { could_come_in_time(call, services, policy) }
+  claim every decision in @decisions[old @decisions.size..] { is_timed_by(decision, policy) }
   claim never uses applicants.applicant
   claim never uses luck_of except [buy]
 

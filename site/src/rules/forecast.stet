@@ -42,6 +42,7 @@ pub fn expected_error(known: Knowledge, price: Dollars) -> F64 {
 
 // Every set of these lookups that could be waited for together.
 pub fn batches_of(lookups: [Lookup]) -> List<List<Lookup>> {
+  claim result.is_empty() == lookups.is_empty()
   claim every batch in result {
     every lookup in batch { lookups.has(lookup) }
   }

@@ -69,11 +69,12 @@ fn Situation.can_answer(self, lookup: Lookup) -> Bool {
   // With nothing to ask or wait for, the only moves left are to quote and to refer.
   if @policy.is_time_up(@waited) { return false }
   service = @services.get(lookup)
-  soonest = @waited + service.fastest()
+  if service.is_down { return false }
+  if @is_asked(lookup) { return true }
+  if @waited >= most_patience - service.fastest() { return false }
 
   // An answer that's known can't be late, and writing it off would add an idle line to the record.
-  is_in_time = @known.spans.get(lookup).is_known() or @policy.has_time_for(soonest)
-  not service.is_down and (@is_asked(lookup) or (soonest < most_patience and is_in_time))
+  @known.spans.get(lookup).is_known() or @policy.has_time_for(@waited + service.fastest())
 }
 
 // Whether the rules allow this move.
@@ -91,6 +92,11 @@ pub spec fn Situation.allows(self, move: Move) -> Bool {
 pub fn Situation.choices(self) -> List<Choice> {
   claim every choice in result { @allows(choice.move) }
   claim not result.is_empty()
+
+  // Once the time is up, neither asking nor waiting is weighed.
+  claim if @policy.is_time_up(@waited) {
+    every choice in result { choice.move is :quote(_) | :refer }
+  }
 
   // A console that always referred would keep the rules too, so no allowed move may be left out.
   claim any choice in result { choice.move == :refer }
@@ -116,8 +122,20 @@ pub fn Situation.choices(self) -> List<Choice> {
     policy: @policy,
   }
 
-  var choices = @moves(useful).map(move => Choice { move, expected_cost: cost_of(move, forecast) })
+  moves = @moves(useful)
+  var choices = moves.map(move => Choice { move, expected_cost: cost_of(move, forecast) })
+  prove every i, move in moves { identical(choices[i].move, move) }
+  prove every lookup in useful {
+    @is_asked(lookup)
+      or any choice in choices { choice.move is :ask(lookups) and lookups.has(lookup) }
+  }
+
   choices.sort_with((a, b) => a.expected_cost < b.expected_cost)
+  prove every lookup in useful {
+    @is_asked(lookup)
+      or any choice in choices { choice.move is :ask(lookups) and lookups.has(lookup) }
+  }
+
   choices
 }
 
@@ -125,6 +143,10 @@ fn Situation.moves(self, useful: [Lookup]) -> List<Move> {
   proved require every lookup in useful { can_affect_outcome(@position(), lookup) }
   proved require has_no_repeats(useful)
   claim every move in result { @allows(move) }
+  claim if useful.is_empty() {
+    every move in result { move is :quote(_) | :refer }
+  }
+
   claim result.has(:refer)
   claim if offer(@known, @policy.tolerance) is some(price) { result.has(:quote(price)) }
   claim every lookup in useful {
@@ -138,8 +160,11 @@ fn Situation.moves(self, useful: [Lookup]) -> List<Move> {
   moves.push(:refer)
   awaited = useful.filter(lookup => @is_asked(lookup))
   if not awaited.is_empty() { moves.push(:wait(awaited)) }
-  for batch in batches_of(useful.filter(lookup => not @is_asked(lookup))) {
-    moves.push(:ask(batch))
+  batches = batches_of(useful.filter(lookup => not @is_asked(lookup)))
+  spec first_ask = moves.size
+  for batch in batches { moves.push(:ask(batch)) }
+  prove every i, batch in batches {
+    moves[first_ask + i] is :ask(lookups) and identical(lookups, batch)
   }
 
   moves

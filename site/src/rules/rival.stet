@@ -48,7 +48,7 @@ pub fn RivalCase.new(
   policy: Policy,
 ) -> RivalCase {
   claim result.rival == rival and result.case.applicant == applicant and result.case.waited == 0
-  claim result.has_settings(services, policy)
+  claim result.has_settings(services, policy) and result.case.keeps_promise_of(policy)
 
   RivalCase { rival, case: Case(applicant, rival.services(services), rival.policy(policy)) }
 }
@@ -56,6 +56,7 @@ pub fn RivalCase.new(
 // Moves on by one tick, given the real services and the analyst's policy.
 pub fn RivalCase.advance(edit self, services: Services, policy: Policy) {
   claim @rival == old @rival and @case.applicant == old @case.applicant
+  claim @case.keeps_promise_of(policy)
   claim if old @case.is_open() {
     @case.waited == old @case.waited + tick and @has_settings(services, policy)
   } else {
@@ -65,11 +66,12 @@ pub fn RivalCase.advance(edit self, services: Services, policy: Policy) {
   @case.advance(@rival.services(services), @rival.policy(policy))
 }
 
-// A rival lives through the analyst's changes to the services and to the two costs.
+// A rival lives through the analyst's changes to the services, the two costs and the longest wait.
 spec fn RivalCase.has_settings(self, services: Services, policy: Policy) -> Bool {
   @case.services == @rival.services(services)
     and @case.policy.referral_cost == policy.referral_cost
     and @case.policy.lost_customer_cost == policy.lost_customer_cost
+    and @case.policy.longest_wait == policy.longest_wait
 }
 
 spec fn Rival.is_set_as(self, console: Policy) -> Bool {

@@ -101,6 +101,10 @@ spec fn Simulation.keeps_yardsticks_of(self, earlier: Simulation) -> Bool {
     }
 }
 
+spec fn keep_promise_of(lines: [Line], policy: Policy) -> Bool {
+  every line in lines { line.case.keeps_promise_of(policy) }
+}
+
 // Whether this case is on a line or in the books, with all of its calls and decisions so far.
 spec fn Simulation.carries_on(self, case: Case) -> Bool {
   (any line in @lines { line.case.follows_from(case) })
@@ -113,6 +117,15 @@ pub fn Simulation.run(edit self, time: Millis, services: Services, policy: Polic
   claim @adds_to_books_of(old self, policy)
   claim every line in old @lines { @carries_on(line.case) }
   claim @keeps_settled_costs_of(old self)
+
+  // After any tick, no case that has waited the longest wait is still open. So by the clock too,
+  // nobody who has been in for that long is still without an answer.
+  claim if time >= tick { keep_promise_of(@lines, policy) }
+  claim every line in @lines {
+    if time >= tick and line.case.is_open() and policy.longest_wait is some(seconds) {
+      @now < due_at(line.case.applicant.id) + seconds * 1_000
+    }
+  }
 
   // A case keeps the rules for whatever settings it's given, so those have to be the analyst's.
   claim before Case.new(_, its_services, its_policy) {
@@ -129,10 +142,11 @@ pub fn Simulation.run(edit self, time: Millis, services: Services, policy: Polic
   claim before Journal.book(_, _, _, its_services, _) { its_services == services }
   claim before Shadow.advance(_, its_services) { its_services == services }
 
-  for _ in 0..time / tick {
+  for ticks in 0..time / tick {
     invariant every earlier in old @lines { @carries_on(earlier.case) }
     invariant @adds_to_books_of(old self, policy)
     invariant @now >= old @now and @keeps_settled_costs_of(old self)
+    invariant ticks == 0 or keep_promise_of(@lines, policy)
 
     @journal.advance(services)
     for line in 0..@lines.size {
@@ -141,6 +155,7 @@ pub fn Simulation.run(edit self, time: Millis, services: Services, policy: Polic
       invariant @now >= old @now and @keeps_settled_costs_of(old self)
       invariant every served in @lines[..line] { served.keeps_up_with(@now + tick) }
       invariant books_keep_up_with(@journal, @now + tick)
+      invariant keep_promise_of(@lines[..line], policy)
 
       @serve(line, services, policy)
     }
@@ -164,6 +179,7 @@ pub fn Simulation.latest_case(self) -> read Case? {
 fn Simulation.serve(edit self, line: Int, services: Services, policy: Policy) {
   proved require books_keep_up_with(@journal, @now + tick)
   claim books_keep_up_with(@journal, @now + tick) and @lines[line].keeps_up_with(@now + tick)
+  claim @lines[line].case.keeps_promise_of(policy)
   claim @now == old @now and @lines.size == old @lines.size
   claim every i, other in old @lines { i == line or identical(@lines[i], other) }
   claim @adds_to_books_of(old self, policy) and @keeps_yardsticks_of(old self)
@@ -183,6 +199,7 @@ fn Simulation.move_clock(edit self, services: Services, policy: Policy) {
   proved require every line in @lines { line.keeps_up_with(@now + tick) }
   proved require books_keep_up_with(@journal, @now + tick)
   claim @now == old @now + tick
+  claim if keep_promise_of(old @lines, policy) { keep_promise_of(@lines, policy) }
   claim @adds_to_books_of(old self, policy) and @keeps_yardsticks_of(old self)
   claim every earlier: Case {
     if (old self).carries_on(earlier) { @carries_on(earlier) }
@@ -222,6 +239,10 @@ fn line_to_reuse(lines: [Line]) -> Int? {
 // The lowest go first, so that as few as possible have to move up.
 fn Simulation.close_spare_lines(edit self) {
   claim @now == old @now and identical(@journal, old @journal)
+  claim every policy: Policy {
+    if keep_promise_of(old @lines, policy) { keep_promise_of(@lines, policy) }
+  }
+
   claim every earlier: Case {
     if (old self).carries_on(earlier) { @carries_on(earlier) }
   }

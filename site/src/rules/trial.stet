@@ -127,6 +127,9 @@ pub fn Trial.follow(edit self, simulation: Simulation, services: Services, polic
   // Nobody who could be counted is left waiting.
   claim if @waiting.first() is some(entrant) { not entrant.is_finished() }
 
+  // No rival's case that has waited the longest wait is still open.
+  claim every entrant in @waiting { entrant.rivals_keep_promise_of(policy) }
+
   // The rivals and "buying every lookup" live through the analyst's settings.
   claim before RivalCase.new(_, _, its_services, its_policy) {
     its_services == services and its_policy == policy
@@ -156,6 +159,7 @@ fn Trial.count_first(edit self) {
   proved require @waiting.size > 0 and @waiting[0].is_finished()
   claim @keeps_counts_of(old self) and @is_entering == old @is_entering
   claim @history.size == old @history.size + 1 and @waiting.size == old @waiting.size - 1
+  claim every i, entrant in @waiting { identical(entrant, (old @waiting)[i + 1]) }
 
   entrant = @waiting.remove(0)
   costs = entrant.console.policy
