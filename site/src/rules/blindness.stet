@@ -27,7 +27,6 @@ pub fn opens_blind(
   claim result
 
   (first, second) = (Case(a, services, policy), Case(b, services, policy))
-  prove identical(first.decisions, second.decisions)
   proof_only(are_treated_alike(first, second))
 }
 

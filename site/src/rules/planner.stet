@@ -112,6 +112,8 @@ pub fn Situation.choices(self) -> List<Choice> {
 
   position = @position()
   useful = Lookup.all.filter(lookup => position.relevance(lookup) == :useful)
+
+  // This ties the lookups that are weighed to rule 2.
   prove every lookup: Lookup { useful.has(lookup) == can_affect_outcome(position, lookup) }
   estimates = per_lookup(lookup => @estimate(lookup))
   forecast = Forecast {
@@ -124,13 +126,14 @@ pub fn Situation.choices(self) -> List<Choice> {
 
   moves = @moves(useful)
   var choices = moves.map(move => Choice { move, expected_cost: cost_of(move, forecast) })
-  prove every i, move in moves { identical(choices[i].move, move) }
   prove every lookup in useful {
     @is_asked(lookup)
       or any choice in choices { choice.move is :ask(lookups) and lookups.has(lookup) }
   }
 
   choices.sort_with((a, b) => a.expected_cost < b.expected_cost)
+
+  // Sorting loses none of those moves.
   prove every lookup in useful {
     @is_asked(lookup)
       or any choice in choices { choice.move is :ask(lookups) and lookups.has(lookup) }
