@@ -27,8 +27,8 @@ goes back to. Start over keeps the setting.
 
 - **Time's up.** When a case has waited that long, the console quotes or refers on what it knows,
   whichever it expects to cost less. A quote still has to be allowed. Calls that are under way are
-  dropped, and paid for. An answer that comes on that very tick counts, and a customer whose patience
-  runs out on it is lost.
+  dropped, and paid for. An answer that comes on that very tick counts, and a customer whose
+  patience runs out on it is lost.
 - **A change** applies from the next tick, to open cases too, so one that has already waited longer
   ends then. Finished cases stay as they are.
 - **In "How it decided",** a decision that's made at or past the longest wait is headed "Time's up",
@@ -111,7 +111,8 @@ console decides, and nothing in the totals, the board, the chart or "Finished ca
 - **Read the cost** in the totals, the chart and the list of finished cases. Point at the chart, or
   focus it and use the arrow keys, to read an earlier moment.
 
-"How it works" has the rate card, how the totals are counted, how trials work, and the keys.
+"How it works" has the rate card, the longest wait, how the totals are counted, how trials work, and
+the keys.
 
 ## The rules, and what's proved
 
@@ -143,10 +144,22 @@ and that a quote is allowed whenever eligibility is sure and the range is narrow
   answer and how wide a range may be. A case also keeps the settings of its latest tick, so a
   finished one keeps those that it finished under.
 - A service counts as able to answer exactly when it's up, and either it's working on a call, or 60%
-  of its delay would pass before the case is 45 seconds old.
+  of its delay would pass before the case is 45 seconds old. For an answer that's still missing,
+  that also has to be by the longest wait. Once the time is up, no service counts as able.
 - The moves that are weighed always include a referral, any quote that's allowed, and asking for
   each lookup that can affect the outcome and isn't under way.
 - No form rules out its applicant's true answers, and working out an offer always returns.
+
+**So is the longest wait:**
+
+- After any tick, no case that has waited the longest wait is still open, on the board or for any
+  rival in a trial. For the board, that also holds by the clock, from when each applicant was due.
+- No call is made that would end after the longest wait, at 60% of its service's delay.
+- A decision is marked as out of time just when it's made at or past the longest wait that's set
+  then, and so never with no limit. It weighs neither asking nor waiting.
+
+That the cheaper of a quote and a referral is then chosen, and the heading "Time's up", are only
+tested. So is that every decision and figure with no limit is what it was before there could be one.
 
 **So are the totals,** as claims on `Journal` and `Simulation`:
 
@@ -170,8 +183,8 @@ and that a quote is allowed whenever eligibility is sure and the range is narrow
   applicants, at the costs in force when the console finished each. A rival's list is the five that
   differ most, in order, without anyone who cost the same.
 - A rival's case is a `Case`, so it keeps the three rules. It has the same applicant as the console,
-  the services and costs that the trial is given, and its own widest range. It never buys a lookup
-  that it does without.
+  the services, costs and longest wait that the trial is given, and its own widest range. It never
+  buys a lookup that it does without.
 - A rival that's set as the console is opens the same case, and each tick changes both alike. That
   the two are moved on in step, and so end with the same figures, is only tested.
 - It's "Too early to say" just while fewer than 30 are counted. A row is never "Cheaper" unless it
@@ -195,7 +208,8 @@ The proofs have limits:
   tested, as is that neither depends on who the call is for.
 - Rule 2 is about the moment of purchase. A call may still fail, or be dropped once other answers
   are in. "Able to answer" is the console's judgment, and not a promise: a service may speed up
-  after it's been written off, and a call that's under way may be too slow to finish.
+  after it's been written off, and a call that's under way may be too slow to finish. Such a call
+  still counts until the time is up, even if you slow its service or shorten the longest wait.
 - Apart from an offer, they're about calls that return. An overflow, or a `panic` in the code, is
   caught at run time, and tests look for those.
 - They end at `Simulation` and `Trial`, which are proved to hand on the settings that they're given.
@@ -217,6 +231,10 @@ lookup, in the total and on the chart, against a plain model through twenty such
   answer is, and that patience is spread evenly from 3 to 45 seconds.
 - Expected costs are estimates from each service's average delay. They run about a tenth too low
   under "Everything slow", since the last of several calls takes longer than the average one.
+- Apart from leaving out lookups that can't answer in time, those estimates don't allow for the
+  longest wait. So a limit that a service can only just meet may cost more than a shorter one. Under
+  "Everything slow", the first 600 applicants average $65.26 at 5 s, where nothing is bought, $83.89
+  at 6 s, and $45.93 with no limit.
 - A quote on a range is the average of the possible prices, weighted by how likely each is.
 - Someone who is sure to be ineligible is referred, for staff to decline.
 - Every call is paid for, even if it fails or is dropped. A case enters the totals when it finishes.
@@ -231,13 +249,9 @@ lookup, in the total and on the chart, against a plain model through twenty such
 - "Biggest differences" begins on rival A. If "Up close" has a rival's case when the trial is
   cleared, it goes back to following new arrivals.
 - The page opens two minutes into a calm run. Nothing is saved between visits.
-- All the prices, fees and people are made up.
-
-## The code
-
-| In `site/src` | |
-|-|-|
-| `rules/` | The rate card, ranges, planner, cases and their shadows, books, trials and proofs, with no vars or views |
+- All the prices, fees and people are made up.  ## The code  | In `site/src` | | |-|-| | `rules/` |
+  The rate card, ranges, planner, cases and their shadows, books, trials and proofs, with no vars or
+  views |
 | `words/` | Plain functions that put cases and decisions into words |
 | `session.stet` | The page's state and its clock |
 | `views/` | A file for each part of the screen, with its styles and page tests |
