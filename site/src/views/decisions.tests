@@ -77,7 +77,7 @@ test "when time is up and the range is too wide, it's a referral, and every call
   expect tab.texts(last_moves) == ["Refer to staff", "$80.00"]
 }
 
-test "when time is up only a quote and a referral are weighed, and lifting the limit changes nothing" {
+test "when time is up it only weighs a quote and a referral, and lifting the limit changes nothing" {
   tab = open_with_limit(8, 8)
   expect ending(tab, "Amir Haddad")
     == "Quoted $1,218 | $18 too high | $1,200 – $1,248 | 8.0 s | $44"

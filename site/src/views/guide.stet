@@ -69,9 +69,9 @@ view Deciding() {
   <p>
     "Set a longest wait, from 3 to 30 seconds, to promise everyone an answer by then. When a case "
     "has waited that long, its time's up: the console quotes or refers on what it knows, whichever "
-    "it expects to cost less. A quote still has to be allowed. Calls that are under way are dropped, "
-    "and paid for. An answer that comes at that very moment counts, and a customer whose patience "
-    "runs out then is lost."
+    "it expects to cost less. A quote still has to be allowed. Calls that are under way are "
+    "dropped, and paid for. An answer that comes at that very moment counts, and a customer whose "
+    "patience runs out then is lost."
   </p>
   <p>
     "A change applies to open cases too, so one that has already waited longer ends as soon as the "
