@@ -116,17 +116,23 @@ the keys.
 
 ## The rules, and what's proved
 
-These are proved for every applicant, and for any changes to the services and the policy along the
-way. The claims are in `site/src/rules`, and the main ones are on the type `Case`.
+What's proved holds for every applicant, and for any changes to the services and the policy along
+the way. A tick is one step of the clock, 0.1 s. The claims are in `site/src/rules`, and the main
+ones are on the type `Case`.
 
 1. **The price that full information would give is always within the range,** both now and at each
    earlier decision. The range is no wider than it has to be: some possible answers give each end.
    An ineligible applicant has no such price, and always counts as possibly ineligible.
-2. **No lookup is bought when it can't affect the outcome.** At each purchase, two of its possible
-   answers differ in the full price or in eligibility, and also in the quote or referral that would
-   follow once every service that can answer has. So nothing is bought from a service that's down,
-   or when an outage forces a referral anyway.
+2. **No lookup is bought when it can't affect the outcome.** This is only partly proved. When a
+   lookup is bought, its answer could change the full price or eligibility. It could also change how
+   the case ends, supposing that every service that's able to answer then did so. So nothing is
+   bought from a service that's down, or when an outage forces a referral anyway.
 3. **No quote is issued while a missing answer could make the applicant ineligible.**
+
+**With a longest wait, rule 2 can fail,** for the console and for rivals. Nothing proves that the
+other answers that a lookup depends on will be bought, or will come in time. The console may buy one
+lookup and put off another until it's too late. It may also count on a call that's under way, though
+you've since shortened the limit or slowed its service. [REVIEWS.md](REVIEWS.md) has examples.
 
 It's also proved that a quote is within the policy's percentage of the applicant's own full price,
 and that a quote is allowed whenever eligibility is sure and the range is narrow enough.
@@ -143,9 +149,9 @@ and that a quote is allowed whenever eligibility is sure and the range is narrow
 - Twice a second, an open case's latest decision is brought up to date with which services can
   answer and how wide a range may be. A case also keeps the settings of its latest tick, so a
   finished one keeps those that it finished under.
-- A service counts as able to answer exactly when it's up, and either it's working on a call, or 60%
-  of its delay would pass before the case is 45 seconds old. For an answer that's still missing,
-  that also has to be by the longest wait. Once the time is up, no service counts as able.
+- A service counts as able to answer only while it's up and the case's time isn't. Then it counts if
+  a call is under way, however slow. Otherwise its quickest call, at 60% of its delay, has to end
+  before the case is 45 seconds old, and by the longest wait if that answer is still missing.
 - The moves that are weighed always include a referral, any quote that's allowed, and asking for
   each lookup that can affect the outcome and isn't under way.
 - No form rules out its applicant's true answers, and working out an offer always returns.
@@ -154,24 +160,25 @@ and that a quote is allowed whenever eligibility is sure and the range is narrow
 
 - After any tick, no case that has waited the longest wait is still open, on the board or for any
   rival in a trial. For the board, that also holds by the clock, from when each applicant was due.
-- No call is made that would end after the longest wait, at 60% of its service's delay.
-- A decision is marked as out of time just when it's made at or past the longest wait that's set
-  then, and so never with no limit. It weighs neither asking nor waiting.
+- No lookup is bought if even its quickest call would end after the longest wait that's set then.
+  Most calls take longer than that, so one may still come too late, and be paid for.
+- A decision is marked as out of time exactly when it's made at or past the longest wait, and so
+  never with no limit. Such a decision weighs neither asking nor waiting.
 
 That the cheaper of a quote and a referral is then chosen, and the heading "Time's up", are only
 tested. So is that every decision and figure with no limit is what it was before there could be one.
 
 **So are the totals,** as claims on `Journal` and `Simulation`:
 
-- Everyone who is due has arrived, and is either on a line with an open case or booked, exactly
-  once. A case is booked when it finishes, with all of its calls, and stays booked after its record
-  is dropped.
+- Everyone who is due has arrived, and either has an open case on the board or is in the totals,
+  exactly once. A case enters the totals when it finishes, with all of its calls, and stays there
+  after it has left "Finished cases".
 - The totals are the sums over those cases of every call's fee, of each quote's distance from that
   applicant's own full price, and of what a referral or a lost customer cost when the case finished.
 - The total for buying every lookup has one cost for each of those cases, as last corrected, and
   nothing else. What that cost is, and when it's corrected, are only tested.
-- Anyone who has been in for over 45 seconds is booked, and no later change alters what buying every
-  lookup cost for them.
+- Anyone who has been in for over 45 seconds is in the totals, and no later change alters what
+  buying every lookup cost for them.
 - The records behind "Finished cases" are the latest 200, each with its own costs.
 
 **So is a trial's counting,** as claims on `Trial` and its parts:
@@ -182,7 +189,7 @@ tested. So is that every decision and figure with no limit is what it was before
 - Each row's totals, largest mispricing and sums of differences come from its own endings for those
   applicants, at the costs in force when the console finished each. A rival's list is the five that
   differ most, in order, without anyone who cost the same.
-- A rival's case is a `Case`, so it keeps the three rules. It has the same applicant as the console,
+- What's proved of the three rules holds for a rival too. It has the same applicant as the console,
   the services, costs and longest wait that the trial is given, and its own widest range. It never
   buys a lookup that it does without.
 - A rival that's set as the console is opens the same case, and each tick changes both alike. That
@@ -206,10 +213,8 @@ The proofs have limits:
   rate card and the eligibility rule are tested against sums done by hand.
 - They take a service's reply as it comes. How long a call takes and how often it fails are only
   tested, as is that neither depends on who the call is for.
-- Rule 2 is about the moment of purchase. A call may still fail, or be dropped once other answers
-  are in. "Able to answer" is the console's judgment, and not a promise: a service may speed up
-  after it's been written off, and a call that's under way may be too slow to finish. Such a call
-  still counts until the time is up, even if you slow its service or shorten the longest wait.
+- "Able to answer" is the console's judgment, and not a promise. A call may still fail, be too slow
+  or be dropped, and a service may speed up after it's been written off.
 - Apart from an offer, they're about calls that return. An overflow, or a `panic` in the code, is
   caught at run time, and tests look for those.
 - They end at `Simulation` and `Trial`, which are proved to hand on the settings that they're given.
