@@ -254,9 +254,13 @@ lookup, in the total and on the chart, against a plain model through twenty such
 - "Biggest differences" begins on rival A. If "Up close" has a rival's case when the trial is
   cleared, it goes back to following new arrivals.
 - The page opens two minutes into a calm run. Nothing is saved between visits.
-- All the prices, fees and people are made up.  ## The code  | In `site/src` | | |-|-| | `rules/` |
-  The rate card, ranges, planner, cases and their shadows, books, trials and proofs, with no vars or
-  views |
+- All the prices, fees and people are made up.
+
+## The code
+
+| In `site/src` | |
+|-|-|
+| `rules/` | The rate card, ranges, planner, cases and their shadows, books, trials and proofs, with no vars or views |
 | `words/` | Plain functions that put cases and decisions into words |
 | `session.stet` | The page's state and its clock |
 | `views/` | A file for each part of the screen, with its styles and page tests |
