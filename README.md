@@ -149,9 +149,10 @@ and that a quote is allowed whenever eligibility is sure and the range is narrow
 - Twice a second, an open case's latest decision is brought up to date with which services can
   answer and how wide a range may be. A case also keeps the settings of its latest tick, so a
   finished one keeps those that it finished under.
-- A service counts as able to answer only while it's up and the case's time isn't. Then it counts if
-  a call is under way, however slow. Otherwise its quickest call, at 60% of its delay, has to end
-  before the case is 45 seconds old, and by the longest wait if that answer is still missing.
+- No service counts as able to answer while it's down, or once a case reaches the longest wait. Any
+  other counts if it has a call under way, however slow. With no call under way, it counts if its
+  quickest call, at 60% of its delay, would end before the case is 45 seconds old. For an answer
+  that's still missing, that call also has to end by the longest wait.
 - The moves that are weighed always include a referral, any quote that's allowed, and asking for
   each lookup that can affect the outcome and isn't under way.
 - No form rules out its applicant's true answers, and working out an offer always returns.
