@@ -3,7 +3,7 @@
 ## 2027-01-09, of c21c398
 
 Each input below begins with Pause, the settings given and Start over. Other settings are at their
-defaults. All of them were seen on the built page, in Chromium.
+defaults. I saw each on the built page, in Chromium, unless it says otherwise.
 
 ### Bug: with a longest wait, lookups are bought that can't affect the outcome
 
@@ -25,7 +25,8 @@ Building details reads "Not bought: the service can't answer in time".
   of the first 600 end before anything that was bought for them could answer, for $70 of fees.
 - It also happens under "All healthy" with Past claims at 10.0 s and a 6 s limit (nos. 14 and 17),
   and "Slow flood data" with Building details at 5.0 s and a 3 s limit (no. 42). I saw those two by
-  running the rules, and not on the page. I didn't see it with no limit, or in an unchanged scenario.
+  running the rules, and not on the page. I didn't see it with no limit, or with a scenario's own
+  settings for the services.
 
 ### For the owner to decide
 
