@@ -56,3 +56,43 @@ README.md names these gaps. Each makes a longest wait look dearer than it has to
   over 277 applicants at 16×, in which the rival that was set as the console matched it. Clearing a
   trial with a rival's case up close, removing a rival, and a second trial at 360 px.
 - **Not tried:** a screen reader, other browsers, and runs of hours.
+
+## 2027-01-09, a second review, of 132dee7
+
+**I found no new bug.** The code hasn't changed since the review above, so its bug and its three
+questions still stand. Inputs begin as they do there, and I saw each on the built page, in Chromium.
+Counts and averages over many draws come from running the rules.
+
+### For the owner to decide
+
+1. **A scenario's own settings come very close to the bug above.** "Flaky claims", with Longest wait
+   at 3 s. Step to 0:30, and pick no. 14, Marco Singh. The console buys flood alone, for $8,
+   expecting $73.90 against $80.00 for a referral. At 1.5 s, with no news, it drops the call and
+   refers him, since Building details can no longer answer in time. That fee could affect the
+   outcome, so the rule holds, but he's quoted in only 11 of 40,000 draws of luck. Try this input
+   on any fix for the bug.
+2. **The chart can call a service "Healthy" through an outage that cost money.** "All healthy". At
+   0:10, switch Building details off, step one second, switch it on, and step to 1:00. The outage
+   gets no. 4, Chen Ito, referred, and he costs $106. But that service's strip under "Cost over
+   time" is one unbroken "Healthy". Nothing says that the strips may miss trouble that lasts under
+   two seconds.
+
+### What I tried, and found nothing wrong
+
+- **Rule 2 with no limit, by the ending itself.** For about 116,000 lookups that were bought, under
+  6,000 random steady settings, I changed just that lookup's answer and ran the case again. For each
+  one, some answers and luck gave a different ending.
+- **Rule 2 in the five scenarios,** each with 648 policies, with and without a limit, for 150
+  applicants. No call was dropped, with no news, well before it could have answered.
+- **Whether the console's moves are good ones,** with no limit. Over 760 settings, for 600
+  applicants each, it never averaged $2 more than buying every lookup, buying none, or doing without
+  any one. Its estimates ran 11% too low under "Everything slow", as README.md says, and about 3%
+  or less in the other scenarios, at the default costs.
+- **A long run.** Two simulated hours, mostly at 16×, with a trial of three rivals over 3,487
+  applicants. It kept up at least 12×, even in severe trouble, and its heap leveled off at 8 MB.
+- **8,000 random steps on the page,** over the services, policy, trial and picking of cases. After
+  each, every diamond was drawn inside its bar and its bands, no quote had hatching, the totals and
+  each quoted row of "Finished cases" added up, and no panel went blank.
+- **"Finished cases":** its filter and its last page across Start over, and typing shortcut keys in
+  its search and its page size. Also twelve widths from 320 to 1,400 px, and dark mode.
+- **Not tried:** a screen reader, a real touch screen, and other browsers.
