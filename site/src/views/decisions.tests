@@ -127,3 +127,37 @@ test "services that are too slow for the longest wait aren't asked, and the case
     == List.filled(3, "Not bought: the service can't answer in time")
   expect tab.texts(css(".prompt")) == ["0.0 s The form arrives"]
 }
+
+test "nothing more is bought on account of a call that can't end in time" {
+  tab = open_at_start()
+  tab.click("Slow flood data")
+  tab.type("Past claims failures", "30")
+  run_for(tab, 9)
+  tab.type("Longest wait", "5")
+  step(tab, 5)
+
+  // Her flood call can't end before 8.4 s. The fees are $26, so claims is bought just once.
+  expect ending(tab, "Dara Patel")
+    == "Referred | price too uncertain | $600 – $1,020 | 1.0 s | $106"
+}
+
+test "nobody is kept waiting for calls that can't end by a new longest wait" {
+  tab = open_with_limit(7, 5)
+  step(tab, 4)
+  expect ending(tab, "Chen Ito")
+    == "Referred | may be ineligible | $816 – $1,126 or ineligible | 1.0 s | $106"
+  expect tab.texts(css(".prompt")).last() == "1.0 s No news, so a second look"
+  expect ending(tab, "Carlos Baptiste")
+    == "Referred | price too uncertain | $1,248 – $1,522 | 3.0 s | $106"
+  expect tab.texts(css(".prompt")).last() == "3.0 s No news, so a second look"
+}
+
+test "nobody is kept waiting for a call whose service has slowed too much for the longest wait" {
+  tab = open_at_start()
+  tab.type("Longest wait", "6")
+  run_for(tab, 7)
+  tab.type("Building details delay", "20000")
+  step(tab, 5)
+  expect ending(tab, "Chen Ito")
+    == "Referred | may be ineligible | $816 – $1,126 or ineligible | 1.0 s | $106"
+}
