@@ -3,7 +3,7 @@
 import ./applicants { Applicant }
 import ./knowledge { Knowledge, Span }
 import ./lookups { Dollars, Lookup, Risk, per_lookup }
-import ./planner { Choice, Situation, is_able }
+import ./planner { Choice, Situation, is_able, least_time_left }
 import ./policy { Policy }
 import ./rating { full_price, is_eligible }
 import ./relevance { Position, can_affect_outcome }
@@ -115,10 +115,24 @@ spec fn Case.stands_at(
   policy: Policy,
 ) -> Bool {
   position.known == @known and position.tolerance == policy.tolerance and every lookup: Lookup {
-    is_asked = any call in earlier { call.lookup == lookup and call.reply == :pending }
+    progress = progress_of(earlier, lookup)
     is_known = @known.spans.get(lookup).is_known()
     position.can_answer.get(lookup)
-      == is_able(services.get(lookup), is_asked, is_known, @waited, policy)
+      == is_able(services.get(lookup), progress, is_known, @waited, policy)
+  }
+}
+
+spec fn progress_of(calls: [Call], lookup: Lookup) -> F64? {
+  calls.first_where(call => call.lookup == lookup and call.reply == :pending)?.request.progress
+}
+
+// Nobody is kept waiting unless an answer that matters is on its way, and can still come in time.
+spec fn Case.has_reason_to_wait(self, services: Services, policy: Policy) -> Bool {
+  @decisions.last() is some(latest) and any call in @calls {
+    soonest = @waited + least_time_left(services.get(call.lookup), call.request.progress)
+    call.reply == :pending
+      and can_affect_outcome(latest.position, call.lookup)
+      and if policy.longest_wait is some(seconds) { soonest <= seconds * 1_000 } else { true }
   }
 }
 
@@ -183,6 +197,7 @@ pub fn Case.new(applicant: Applicant, services: Services, policy: Policy) -> Cas
   claim result.is_newly_judged(0, 0, services, policy)
   claim result.is_fairly_priced(policy)
   claim result.keeps_promise_of(policy)
+  claim if result.is_open() { result.has_reason_to_wait(services, policy) }
   claim every call in result.calls { could_come_in_time(call, services, policy) }
   claim every decision in result.decisions { is_timed_by(decision, policy) }
 
@@ -251,6 +266,7 @@ pub fn Case.advance(edit self, services: Services, policy: Policy) {
       and @stands_at(latest.position, @calls[..old @calls.size], services, policy)
   }
 
+  claim if @is_open() and @waited % 500 == 0 { @has_reason_to_wait(services, policy) }
   claim @is_newly_judged(old @calls.size, old @decisions.size, services, policy)
   claim if old @is_open() { @is_fairly_priced(policy) }
   claim @keeps_promise_of(policy)

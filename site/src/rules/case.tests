@@ -186,8 +186,8 @@ fn plain_quote(homes: [Home], policy: Policy) -> Dollars? {
   (total + weight / 2) / weight
 }
 
-fn was_under_way(case: Case, lookup: Lookup, at: Millis) -> Bool {
-  case.calls.any(
+fn under_way(case: Case, lookup: Lookup, at: Millis) -> read Call? {
+  case.calls.first_where(
     call => call.lookup == lookup
       and call.started < at
       and (call.reply == :pending or call.started + call.lasted > at)
@@ -197,15 +197,36 @@ fn was_under_way(case: Case, lookup: Lookup, at: Millis) -> Bool {
 // With no limit, it's later than anyone stays.
 fn deadline(policy: Policy) -> Millis { (policy.longest_wait else 99) * 1_000 }
 
-// The lookups that rule 2 allowed at this time.
-fn worth_buying(case: Case, at: Millis, services: Services, policy: Policy) -> List<Lookup> {
+// The settings were `first` until the case had waited for `changed`.
+data Timeline { first: (Services, Policy), then: (Services, Policy), changed: Millis }
+
+fn Timeline.at(self, time: Millis) -> (Services, Policy) {
+  if time <= @changed { @first } else { @then }
+}
+
+// When a lookup could answer at the soonest, from the call that was under way or from a new one.
+fn soonest(case: Case, lookup: Lookup, at: Millis, timeline: Timeline) -> Millis {
+  delay = timeline.at(at).0.get(lookup).delay
+  var left = F64(delay * 6 / 10)
+  if under_way(case, lookup, at) is some(call) {
+    for time in call.started + 100..=at by 100 {
+      left -= 100.0 * F64(delay) / F64(timeline.at(time).0.get(lookup).delay)
+    }
+  }
+
+  at + (left.round().to_int() else panic("it's finite"))
+}
+
+// The lookups whose answers could still matter and come in time, whether or not they're under way.
+fn worth_having(case: Case, at: Millis, timeline: Timeline) -> List<Lookup> {
+  (services, policy) = timeline.at(at)
   if at >= deadline(policy) { return [] }
   homes = homes_left(case, at)
   able = Lookup.all.filter(lookup => {
-    service = services.get(lookup)
-    soonest = at + service.delay * 6 / 10
-    not service.is_down
-      and (was_under_way(case, lookup, at) or (soonest < 45_000 and soonest <= deadline(policy)))
+    due = soonest(case, lookup, at, timeline)
+    not services.get(lookup).is_down
+      and due <= deadline(policy)
+      and (due < 45_000 or under_way(case, lookup, at) is not none)
   })
 
   // How each home's case would end, once every service that's able to has answered.
@@ -225,10 +246,15 @@ fn worth_buying(case: Case, at: Millis, services: Services, policy: Policy) -> L
       }
     }
 
-    if matters and not was_under_way(case, lookup, at) { worthwhile.push(lookup) }
+    if matters { worthwhile.push(lookup) }
   }
 
   worthwhile
+}
+
+// The lookups that rule 2 allowed at this time.
+fn worth_buying(case: Case, at: Millis, timeline: Timeline) -> List<Lookup> {
+  worth_having(case, at, timeline).filter(lookup => under_way(case, lookup, at) is none)
 }
 
 // A pointless lookup would seldom be the cheapest move, so this looks at all that were weighed.
@@ -246,19 +272,20 @@ test "the rules hold as services and settings change" (
 ) {
   var case = Case(applicant(id), first.0, first.1)
   for _ in 0..ticks % 40 { case.advance(first.0, first.1) }
-  changed = case.waited
+  timeline = Timeline { first, then, changed: case.waited }
   while case.is_open() { case.advance(then.0, then.1) }
 
   for decision in case.decisions {
-    (services, policy) = if decision.at <= changed { first } else { then }
-    expect considered(decision) == worth_buying(case, decision.at, services, policy)
-    expect decision.is_time_up == (decision.at >= deadline(policy))
+    expect considered(decision) == worth_buying(case, decision.at, timeline)
+    expect decision.is_time_up == (decision.at >= deadline(timeline.at(decision.at).1))
   }
 
   for call in case.calls {
-    (services, policy) = if call.started <= changed { first } else { then }
-    expect worth_buying(case, call.started, services, policy).has(call.lookup)
+    expect worth_buying(case, call.started, timeline).has(call.lookup)
   }
+
+  // At each look that didn't end the case, some answer that mattered could still come in time.
+  for look in 0..case.waited by 500 { expect not worth_having(case, look, timeline).is_empty() }
 
   homes = homes_left(case, case.waited)
   eligible = homes.filter_map(home => home.price)
@@ -266,7 +293,7 @@ test "the rules hold as services and settings change" (
   expect case.known.price_range()?.high == eligible.max()
   if case.stage is :quoted(price) {
     expect eligible.size == homes.size
-    expect plain_quote(homes, if case.waited <= changed { first.1 } else { then.1 }) == price
+    expect plain_quote(homes, timeline.at(case.waited).1) == price
   }
 }
 
@@ -278,7 +305,8 @@ test "whatever the form, nothing is bought when an outage forces a referral anyw
   for down in Lookup.all {
     services = healthy.replacing(down, Service { delay: 500, is_down: true })
     case = Case(Applicant(1, form, truth, 45_000), services, Policy {})
-    expect considered(case.decisions[0]) == worth_buying(case, 0, services, Policy {})
+    steady = Timeline { first: (services, Policy {}), then: (services, Policy {}), changed: 0 }
+    expect considered(case.decisions[0]) == worth_buying(case, 0, steady)
 
     // Only the service that's down could rule out its own worst answer.
     if form.knowledge().spans.get(down).worst == 3 {

@@ -24,23 +24,30 @@ pub data Choice { move: Move, expected_cost: F64 }
 
 // A service counts as able to answer if it's up, and either it's working on a call, or its quickest
 // call, at 60% of its delay, would end before the most patient customer leaves at 45 seconds. If
-// its answer is still missing, that call also has to end by the longest wait. None can answer once
-// the case has waited that long.
+// its answer is still missing, that also has to be able to come by the longest wait, from a call
+// that's under way too. None can answer once the case has waited that long.
 pub spec fn is_able(
   service: Service,
-  is_asked: Bool,
+  progress: F64?,
   is_known: Bool,
   waited: Millis,
   policy: Policy,
 ) -> Bool {
-  soonest = waited + service.delay * 60 / 100
   not service.is_down
-    and (is_asked or soonest < 45_000)
+    and (progress is not none or waited + service.delay * 60 / 100 < 45_000)
     and if policy.longest_wait is some(seconds) {
-      waited < seconds * 1_000 and (is_asked or is_known or soonest <= seconds * 1_000)
+      waited < seconds * 1_000
+        and (is_known or waited + least_time_left(service, progress) <= seconds * 1_000)
     } else {
       true
     }
+}
+
+// What's left of a quickest call at the service's present delay, given how far any call has got.
+pub spec fn least_time_left(service: Service, progress: F64?) -> Int {
+  quickest = service.delay * 60 / 100
+  some(share) = progress else return quickest
+  quickest - (share * F64(service.delay)).round().to_int_clamped(0, quickest)
 }
 
 pub fn Situation.position(self) -> Position {
@@ -48,7 +55,7 @@ pub fn Situation.position(self) -> Position {
   claim every lookup: Lookup {
     is_known = @known.spans.get(lookup).is_known()
     result.can_answer.get(lookup)
-      == is_able(@services.get(lookup), @is_asked(lookup), is_known, @waited, @policy)
+      == is_able(@services.get(lookup), @progress.get(lookup), is_known, @waited, @policy)
   }
 
   // However slow it is, a service that's up is never written off in a case's first 27 seconds,
@@ -84,7 +91,10 @@ pub spec fn Situation.allows(self, move: Move) -> Bool {
       can_affect_outcome(@position(), lookup) and not @is_asked(lookup)
     }
     :quote(price) => offer(@known, @policy.tolerance) == price
-    :wait(_) | :refer => true
+    :wait(lookups) => not lookups.is_empty() and every lookup in lookups {
+      can_affect_outcome(@position(), lookup) and @is_asked(lookup)
+    }
+    :refer => true
   }
 }
 
