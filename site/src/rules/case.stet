@@ -3,7 +3,7 @@
 import ./applicants { Applicant }
 import ./knowledge { Knowledge, Span }
 import ./lookups { Dollars, Lookup, Risk, per_lookup }
-import ./planner { Choice, Situation, is_able, least_time_left }
+import ./planner { Choice, Situation, is_able }
 import ./policy { Policy }
 import ./rating { full_price, is_eligible }
 import ./relevance { Position, can_affect_outcome }
@@ -126,13 +126,11 @@ spec fn progress_of(calls: [Call], lookup: Lookup) -> F64? {
   calls.first_where(call => call.lookup == lookup and call.reply == :pending)?.request.progress
 }
 
-// Nobody is kept waiting unless an answer that matters is on its way, and can still come in time.
-spec fn Case.has_reason_to_wait(self, services: Services, policy: Policy) -> Bool {
+// By the latest decision, an answer that matters is on its way. With a longest wait, it only
+// matters while it can still come by then.
+spec fn Case.has_reason_to_wait(self) -> Bool {
   @decisions.last() is some(latest) and any call in @calls {
-    soonest = @waited + least_time_left(services.get(call.lookup), call.request.progress)
-    call.reply == :pending
-      and can_affect_outcome(latest.position, call.lookup)
-      and if policy.longest_wait is some(seconds) { soonest <= seconds * 1_000 } else { true }
+    call.reply == :pending and can_affect_outcome(latest.position, call.lookup)
   }
 }
 
@@ -197,7 +195,7 @@ pub fn Case.new(applicant: Applicant, services: Services, policy: Policy) -> Cas
   claim result.is_newly_judged(0, 0, services, policy)
   claim result.is_fairly_priced(policy)
   claim result.keeps_promise_of(policy)
-  claim if result.is_open() { result.has_reason_to_wait(services, policy) }
+  claim if result.is_open() { result.has_reason_to_wait() }
   claim every call in result.calls { could_come_in_time(call, services, policy) }
   claim every decision in result.decisions { is_timed_by(decision, policy) }
 
@@ -266,7 +264,9 @@ pub fn Case.advance(edit self, services: Services, policy: Policy) {
       and @stands_at(latest.position, @calls[..old @calls.size], services, policy)
   }
 
-  claim if @is_open() and @waited % 500 == 0 { @has_reason_to_wait(services, policy) }
+  // So nobody is kept waiting past that look for answers that don't matter or can't come in time.
+  claim if @is_open() and @waited % 500 == 0 { @has_reason_to_wait() }
+
   claim @is_newly_judged(old @calls.size, old @decisions.size, services, policy)
   claim if old @is_open() { @is_fairly_priced(policy) }
   claim @keeps_promise_of(policy)
@@ -324,15 +324,32 @@ pub fn Case.pending_call(self, lookup: Lookup) -> read Call? {
 
 fn Case.decide(edit self, has_news: Bool = false) {
   proved require @is_open()
+  claim @is_newly_judged(old @calls.size, old @decisions.size, @services, @policy)
+  claim every call in @calls[old @calls.size..] { could_come_in_time(call, @services, @policy) }
+  claim if @is_open() { @has_reason_to_wait() }
 
   situation = @situation()
   (position, choices) = (situation.position(), situation.choices())
   move = choices[0].move
+  prove situation.allows(move)
+  prove @stands_at(position, @calls, @services, @policy)
   match move {
-    :ask(lookups) => @calls.append(buy(lookups, position, @waited, @applicant.id, @calls))
+    :ask(lookups) => {
+      spec earlier = @calls
+      @calls.append(buy(lookups, position, @waited, @applicant.id, @calls))
+      prove identical(@calls[..earlier.size], earlier)
+      prove @calls[earlier.size].reply == :pending and @calls[earlier.size].lookup == lookups[0]
+    }
 
     // Waiting some more isn't worth a line in the record, unless the grounds for it have changed.
-    :wait(_) => if not has_news and @decisions.last()?.position == position { return }
+    :wait(lookups) => {
+      prove can_affect_outcome(position, lookups[0]) and @pending_call(lookups[0]) is not none
+      prove any call in @calls { call.reply == :pending and call.lookup == lookups[0] }
+      if not has_news and @decisions.last()?.position == position {
+        prove @decisions.last() is some(latest) and identical(latest.position, position)
+        return
+      }
+    }
     :quote(price) => @stage = :quoted(price)
     :refer => @stage = :referred
   }

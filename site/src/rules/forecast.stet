@@ -44,7 +44,7 @@ pub fn expected_error(known: Knowledge, price: Dollars) -> F64 {
 pub fn batches_of(lookups: [Lookup]) -> List<List<Lookup>> {
   claim result.is_empty() == lookups.is_empty()
   claim every batch in result {
-    every lookup in batch { lookups.has(lookup) }
+    not batch.is_empty() and every lookup in batch { lookups.has(lookup) }
   }
 
   claim if has_no_repeats(lookups) {

@@ -44,7 +44,7 @@ pub spec fn is_able(
 }
 
 // What's left of a quickest call at the service's present delay, given how far any call has got.
-pub spec fn least_time_left(service: Service, progress: F64?) -> Int {
+spec fn least_time_left(service: Service, progress: F64?) -> Int {
   quickest = service.delay * 60 / 100
   some(share) = progress else return quickest
   quickest - (share * F64(service.delay)).round().to_int_clamped(0, quickest)
@@ -77,19 +77,30 @@ fn Situation.can_answer(self, lookup: Lookup) -> Bool {
   if @policy.is_time_up(@waited) { return false }
   service = @services.get(lookup)
   if service.is_down { return false }
-  if @is_asked(lookup) { return true }
-  if @waited >= most_patience - service.fastest() { return false }
+  if not @is_asked(lookup) and @waited >= most_patience - service.fastest() { return false }
 
   // An answer that's known can't be late, and writing it off would add an idle line to the record.
-  @known.spans.get(lookup).is_known() or @policy.has_time_for(@waited + service.fastest())
+  @known.spans.get(lookup).is_known() or @policy.has_time_for(@waited + @least_wait(lookup))
+}
+
+// How soon an answer could come, from the call that's under way or else from a new one.
+fn Situation.least_wait(self, lookup: Lookup) -> Millis {
+  service = @services.get(lookup)
+  if @progress.get(lookup) is some(progress) {
+    service.fastest_from(progress)
+  } else {
+    service.fastest()
+  }
 }
 
 // Whether the rules allow this move.
 pub spec fn Situation.allows(self, move: Move) -> Bool {
   match move {
-    :ask(lookups) => has_no_repeats(lookups) and every lookup in lookups {
-      can_affect_outcome(@position(), lookup) and not @is_asked(lookup)
-    }
+    :ask(lookups) => not lookups.is_empty()
+      and has_no_repeats(lookups)
+      and every lookup in lookups {
+        can_affect_outcome(@position(), lookup) and not @is_asked(lookup)
+      }
     :quote(price) => offer(@known, @policy.tolerance) == price
     :wait(lookups) => not lookups.is_empty() and every lookup in lookups {
       can_affect_outcome(@position(), lookup) and @is_asked(lookup)

@@ -52,13 +52,22 @@ test "a service can't answer if it's down, or if everyone would have left by the
   expect not Situation { ..slow, waited: 27_000 }.can_answer(:flood)
 }
 
-test "a call that's under way can answer however late it is, unless its service is down" {
+test "with no limit, a call that's under way can answer however late it is, unless its service is down" {
   progress = PerLookup<F64?> { flood: 0.9, building: none, claims: none }
   slow = situation(knowing(500, flood: (0, 1)), flood: Service { delay: 30_000 })
   late = Situation { ..slow, progress, waited: 44_000 }
   expect late.position().can_answer == PerLookup { flood: true, building: false, claims: true }
   down = healthy.replacing(:flood, Service { delay: 500, is_down: true })
   expect not Situation { ..late, services: down }.can_answer(:flood)
+}
+
+test "with a longest wait, a call that's under way only counts while it could end by then" {
+  // At its quickest, this call has 3.0 s to go.
+  progress = PerLookup<F64?> { flood: 0.3, building: none, claims: none }
+  slow = situation(knowing(500, flood: (1, 3)), flood: Service { delay: 10_000 })
+  here = Situation { ..slow, progress, policy: Policy { longest_wait: 5 } }
+  expect Situation { ..here, waited: 2_000 }.can_answer(:flood)
+  expect Situation { ..here, waited: 2_100 }.choices().map(it => it.move) == [Move.refer]
 }
 
 test "no move is listed twice" {

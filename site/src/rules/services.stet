@@ -40,6 +40,11 @@ const slowest_percent = 140
 
 pub fn Service.fastest(self) -> Millis { @delay * fastest_percent / 100 }
 
+// What's left of the quickest call once it has got this far, which is nothing if it's due already.
+pub fn Service.fastest_from(self, progress: F64) -> Millis {
+  @fastest() - (progress * F64(@delay)).round().to_int_clamped(0, @fastest())
+}
+
 // How many calls it takes to get an answer, on average.
 pub fn Service.expected_calls(self) -> F64 { 100.0 / F64(100 - @failure_percent) }
 

@@ -20,6 +20,23 @@ test "a call that's under way slows down with its service" {
   expect run(edit request, Service { delay: 10_000 }) == (Reply.answered, 5_000)
 }
 
+test "the quickest call ends when it's said to, whatever its service has slowed or sped up to" (
+  first: Delay,
+  then: Delay,
+  ticks: u8,
+) {
+  var quickest = Request(Luck { percent_of_delay: 60, roll: 0 })
+  for _ in 0..ticks {
+    if quickest.advance(Service { delay: first }) != :pending { return }
+  }
+
+  said = Service { delay: then }.fastest_from(quickest.progress)
+  (_, took) = run(edit quickest, Service { delay: then })
+
+  // A reply comes on a tick, and goes by the nearest whole percent of the delay.
+  expect said - then / 200 - 2 <= took <= said.ceil_div(tick) * tick
+}
+
 test "a call fails at its end if it's unlucky, and at once if the service is down" {
   luck = Luck { percent_of_delay: 100, roll: 29 }
   var unlucky = Request(luck), lucky = Request(luck), cut_off = Request(luck)

@@ -159,5 +159,5 @@ test "nobody is kept waiting for a call whose service has slowed too much for th
   tab.type("Building details delay", "20000")
   step(tab, 5)
   expect ending(tab, "Chen Ito")
-    == "Referred | may be ineligible | $816 – $1,126 or ineligible | 1.0 s | $106"
+    == "Referred | may be ineligible | $897 – $1,126 or ineligible | 1.0 s | $106"
 }
