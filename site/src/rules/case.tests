@@ -370,3 +370,13 @@ test "with a limit, nobody waits longer, and no call is made that would have to 
     }
   }
 }
+
+test "flood isn't bought while building details, which it's no use without, is put off too long" {
+  services = healthy.replacing(:building, Service { delay: 10_000 })
+  seconds = each(6, 7)
+
+  // Marco Singh's home may be unsafe, and no building call ends in under 6 s.
+  case = finished(applicant(14), services: services, policy: Policy { longest_wait: seconds })
+  bought = case.calls.map(call => call.lookup)
+  expect bought.is_empty() or bought.has(:building)
+}
