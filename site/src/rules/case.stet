@@ -3,7 +3,7 @@
 import ./applicants { Applicant }
 import ./knowledge { Knowledge, Span }
 import ./lookups { Dollars, Lookup, Risk, per_lookup }
-import ./planner { Choice, Situation, is_able }
+import ./planner { Choice, Situation, is_able, is_of_use }
 import ./policy { Policy }
 import ./rating { full_price, is_eligible }
 import ./relevance { Position, can_affect_outcome }
@@ -149,6 +149,12 @@ spec fn could_come_in_time(call: Call, services: Services, policy: Policy) -> Bo
   call.started + services.get(call.lookup).delay * 60 / 100 <= seconds * 1_000
 }
 
+// No fee goes on a call that's no use without a lookup that's being put off until too late.
+spec fn Case.has_use_for(self, call: Call, services: Services, policy: Policy) -> Bool {
+  asked = per_lookup(lookup => any it in @calls { it.lookup == lookup and it.reply == :pending })
+  is_of_use(call.lookup, asked, call.bought_in, services, call.started, policy)
+}
+
 // A decision is marked just when it's made at or past the longest wait, and then it only weighs
 // quoting and referring.
 spec fn is_timed_by(decision: Decision, policy: Policy) -> Bool {
@@ -197,6 +203,7 @@ pub fn Case.new(applicant: Applicant, services: Services, policy: Policy) -> Cas
   claim result.keeps_promise_of(policy)
   claim if result.is_open() { result.has_reason_to_wait() }
   claim every call in result.calls { could_come_in_time(call, services, policy) }
+  claim every call in result.calls { result.has_use_for(call, services, policy) }
   claim every decision in result.decisions { is_timed_by(decision, policy) }
 
   // An id would give away the applicant's answers, and how each of their calls is going to go.
@@ -271,6 +278,7 @@ pub fn Case.advance(edit self, services: Services, policy: Policy) {
   claim if old @is_open() { @is_fairly_priced(policy) }
   claim @keeps_promise_of(policy)
   claim every call in @calls[old @calls.size..] { could_come_in_time(call, services, policy) }
+  claim every call in @calls[old @calls.size..] { @has_use_for(call, services, policy) }
   claim every decision in @decisions[old @decisions.size..] { is_timed_by(decision, policy) }
   claim never uses applicants.applicant
   claim never uses luck_of except [buy]
@@ -326,6 +334,7 @@ fn Case.decide(edit self, has_news: Bool = false) {
   proved require @is_open()
   claim @is_newly_judged(old @calls.size, old @decisions.size, @services, @policy)
   claim every call in @calls[old @calls.size..] { could_come_in_time(call, @services, @policy) }
+  claim every call in @calls[old @calls.size..] { @has_use_for(call, @services, @policy) }
   claim if @is_open() { @has_reason_to_wait() }
 
   situation = @situation()

@@ -1,10 +1,11 @@
 import ./applicants { Era, Form, History, Setting, applicant }
+import ./forecast { batches_of }
 import ./helpers { by_the_river, finish, finished, flood_service }
-import ./lookups { grades }
+import ./lookups { PerLookup, grades }
 import ./planner { Move }
 import ./policy { LongestWait }
 import ./scenarios { Scenario }
-import ./services { Service, healthy }
+import ./services { FailurePercent, Service, healthy }
 
 // Applicant 1's first call for the flood risk takes 4.0 s.
 const answers_at_four = flood_service(Service { delay: 4_800 })
@@ -217,18 +218,24 @@ fn soonest(case: Case, lookup: Lookup, at: Millis, timeline: Timeline) -> Millis
   at + (left.round().to_int() else panic("it's finite"))
 }
 
-// The lookups whose answers could still matter and come in time, whether or not they're under way.
-fn worth_having(case: Case, at: Millis, timeline: Timeline) -> List<Lookup> {
+fn able_to_answer(case: Case, at: Millis, timeline: Timeline) -> List<Lookup> {
   (services, policy) = timeline.at(at)
   if at >= deadline(policy) { return [] }
-  homes = homes_left(case, at)
-  able = Lookup.all.filter(lookup => {
+  Lookup.all.filter(lookup => {
     due = soonest(case, lookup, at, timeline)
     not services.get(lookup).is_down
       and due <= deadline(policy)
       and (due < 45_000 or under_way(case, lookup, at) is not none)
   })
+}
 
+// The lookups whose answers could still matter and come in time, whether or not they're under way.
+fn worth_having(case: Case, at: Millis, timeline: Timeline) -> List<Lookup> {
+  mattering(homes_left(case, at), able_to_answer(case, at, timeline), timeline.at(at).1)
+}
+
+// Of the only lookups that will answer, those that could change how the case ends.
+fn mattering(homes: [Home], able: [Lookup], policy: Policy) -> List<Lookup> {
   // How each home's case would end, once every service that's able to has answered.
   endings = homes.map(
     home => plain_quote(
@@ -294,6 +301,53 @@ test "the rules hold as services and settings change" (
   if case.stage is :quoted(price) {
     expect eligible.size == homes.size
     expect plain_quote(homes, timeline.at(case.waited).1) == price
+  }
+}
+
+// Whether each of these lookups still matters, once any that would have to follow it and would then
+// be too late are left out.
+fn are_of_use(batch: [Lookup], case: Case, at: Millis, timeline: Timeline) -> Bool {
+  policy = timeline.at(at).1
+  batch.all(lookup => {
+    delayed_by = soonest(case, lookup, at, timeline) - at
+    able = able_to_answer(case, at, timeline).filter(
+      other => batch.has(other)
+        or under_way(case, other, at) is not none
+        or soonest(case, other, at, timeline) + delayed_by <= deadline(policy)
+    )
+    mattering(homes_left(case, at), able, policy).has(lookup)
+  })
+}
+
+// Services that are up, with quickest calls that take from a tenth of the longest wait to all of
+// it.
+fn close_to(
+  seconds: LongestWait,
+  tenths: PerLookup<u8>,
+  failures: PerLookup<FailurePercent>,
+) -> Services {
+  per_lookup(lookup => Service {
+    delay: min(seconds * 1_000 * (1 + Int(tenths.get(lookup)) % 10) / 6, 30_000),
+    failure_percent: failures.get(lookup),
+  })
+}
+
+test "lookups are weighed together just when none needs another that they'd put off too long" (
+  id: u16,
+  seconds: LongestWait,
+  tenths: PerLookup<u8>,
+  failures: PerLookup<FailurePercent>,
+  costs: Policy,
+) {
+  (services, policy) =
+    (close_to(seconds, tenths, failures), Policy { ..costs, longest_wait: seconds })
+  timeline = Timeline { first: (services, policy), then: (services, policy), changed: 0 }
+  case = finished(applicant(id), services: services, policy: policy)
+  for decision in case.decisions {
+    for batch in batches_of(worth_buying(case, decision.at, timeline)) {
+      is_weighed = decision.choices.any(choice => choice.move == :ask(batch))
+      expect is_weighed == are_of_use(batch, case, decision.at, timeline)
+    }
   }
 }
 

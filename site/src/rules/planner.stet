@@ -93,13 +93,38 @@ fn Situation.least_wait(self, lookup: Lookup) -> Millis {
   }
 }
 
+// Whether buying this lookup is of any use, when only the lookups that are `asked` are under way or
+// bought with it. Any other is being put off until its answer is in, and so can't be counted on if
+// two quickest calls, one after the other, would end after the longest wait.
+pub spec fn is_of_use(
+  lookup: Lookup,
+  asked: PerLookup<Bool>,
+  position: Position,
+  services: Services,
+  waited: Millis,
+  policy: Policy,
+) -> Bool {
+  answered = waited + services.get(lookup).delay * 60 / 100
+  can_answer = per_lookup(other => {
+    is_put_off = can_affect_outcome(position, other) and not asked.get(other)
+    is_too_late = policy.longest_wait is some(seconds)
+      and answered + services.get(other).delay * 60 / 100 > seconds * 1_000
+    position.can_answer.get(other) and not (is_put_off and is_too_late)
+  })
+
+  can_affect_outcome(Position { ..position, can_answer }, lookup)
+}
+
 // Whether the rules allow this move.
 pub spec fn Situation.allows(self, move: Move) -> Bool {
   match move {
     :ask(lookups) => not lookups.is_empty()
       and has_no_repeats(lookups)
       and every lookup in lookups {
-        can_affect_outcome(@position(), lookup) and not @is_asked(lookup)
+        asked = per_lookup(other => @is_asked(other) or lookups.has(other))
+        can_affect_outcome(@position(), lookup)
+          and not @is_asked(lookup)
+          and is_of_use(lookup, asked, @position(), @services, @waited, @policy)
       }
     :quote(price) => offer(@known, @policy.tolerance) == price
     :wait(lookups) => not lookups.is_empty() and every lookup in lookups {
