@@ -348,6 +348,14 @@ fn Case.decide(edit self, has_news: Bool = false) {
       @calls.append(buy(lookups, position, @waited, @applicant.id, @calls))
       prove identical(@calls[..earlier.size], earlier)
       prove @calls[earlier.size].reply == :pending and @calls[earlier.size].lookup == lookups[0]
+      prove every i, lookup in lookups {
+        @calls[earlier.size + i].lookup == lookup and @calls[earlier.size + i].reply == :pending
+      }
+
+      prove every lookup: Lookup {
+        (any it in @calls { it.lookup == lookup and it.reply == :pending })
+          == (situation.progress.get(lookup) is not none or lookups.has(lookup))
+      }
     }
 
     // Waiting some more isn't worth a line in the record, unless the grounds for it have changed.

@@ -51,9 +51,8 @@ pub fn batches_of(lookups: [Lookup]) -> List<List<Lookup>> {
     every batch in result { has_no_repeats(batch) }
   }
 
-  claim every lookup in lookups {
-    any batch in result { batch.has(lookup) }
-  }
+  // The last has them all.
+  claim every lookup in lookups { result.last() is some(batch) and batch.has(lookup) }
 
   var batches = List<List<Lookup>>()
   for lookup in lookups {

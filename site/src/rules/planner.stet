@@ -118,19 +118,21 @@ pub spec fn is_of_use(
 // Whether the rules allow this move.
 pub spec fn Situation.allows(self, move: Move) -> Bool {
   match move {
-    :ask(lookups) => not lookups.is_empty()
-      and has_no_repeats(lookups)
-      and every lookup in lookups {
-        asked = per_lookup(other => @is_asked(other) or lookups.has(other))
-        can_affect_outcome(@position(), lookup)
-          and not @is_asked(lookup)
-          and is_of_use(lookup, asked, @position(), @services, @waited, @policy)
-      }
+    :ask(lookups) => @may_buy(lookups)
     :quote(price) => offer(@known, @policy.tolerance) == price
     :wait(lookups) => not lookups.is_empty() and every lookup in lookups {
       can_affect_outcome(@position(), lookup) and @is_asked(lookup)
     }
     :refer => true
+  }
+}
+
+spec fn Situation.may_buy(self, batch: [Lookup]) -> Bool {
+  asked = per_lookup(lookup => @is_asked(lookup) or batch.has(lookup))
+  not batch.is_empty() and has_no_repeats(batch) and every lookup in batch {
+    can_affect_outcome(@position(), lookup)
+      and not @is_asked(lookup)
+      and is_of_use(lookup, asked, @position(), @services, @waited, @policy)
   }
 }
 
@@ -189,7 +191,10 @@ pub fn Situation.choices(self) -> List<Choice> {
 }
 
 fn Situation.moves(self, useful: [Lookup]) -> List<Move> {
-  proved require every lookup in useful { can_affect_outcome(@position(), lookup) }
+  proved require every lookup: Lookup {
+    useful.has(lookup) == can_affect_outcome(@position(), lookup)
+  }
+
   proved require has_no_repeats(useful)
   claim every move in result { @allows(move) }
   claim if useful.is_empty() {
@@ -209,7 +214,7 @@ fn Situation.moves(self, useful: [Lookup]) -> List<Move> {
   moves.push(:refer)
   awaited = useful.filter(lookup => @is_asked(lookup))
   if not awaited.is_empty() { moves.push(:wait(awaited)) }
-  batches = batches_of(useful.filter(lookup => not @is_asked(lookup)))
+  batches = @batches_to_buy(useful)
   spec first_ask = moves.size
   for batch in batches { moves.push(:ask(batch)) }
   prove every i, batch in batches {
@@ -217,6 +222,57 @@ fn Situation.moves(self, useful: [Lookup]) -> List<Move> {
   }
 
   moves
+}
+
+fn Situation.batches_to_buy(self, useful: [Lookup]) -> List<List<Lookup>> {
+  proved require every it: Lookup { useful.has(it) == can_affect_outcome(@position(), it) }
+  proved require has_no_repeats(useful)
+  claim every batch in result { @may_buy(batch) }
+  claim if useful.is_empty() { result.is_empty() }
+
+  // Buying them all puts nothing off.
+  claim every lookup in useful {
+    @is_asked(lookup) or any batch in result { batch.has(lookup) }
+  }
+
+  unasked = useful.filter(lookup => not @is_asked(lookup))
+  var batches = List<List<Lookup>>()
+  every_batch = batches_of(unasked)
+  for seen, batch in every_batch {
+    invariant every kept in batches { @may_buy(kept) }
+    invariant batches.size <= seen
+    invariant if seen > 0 and seen == every_batch.size {
+      batches.last() is some(whole) and every lookup in unasked { whole.has(lookup) }
+    }
+
+    prove every lookup in batch { useful.has(lookup) and not @is_asked(lookup) }
+    if batch.all(lookup => @has_use_for(lookup, batch, useful)) {
+      prove @may_buy(batch)
+      batches.push(batch)
+    }
+  }
+
+  batches
+}
+
+// Whether a lookup still matters without those that its batch would put off until too late.
+fn Situation.has_use_for(self, lookup: Lookup, batch: [Lookup], useful: [Lookup]) -> Bool {
+  proved require every it: Lookup { useful.has(it) == can_affect_outcome(@position(), it) }
+  proved require useful.has(lookup)
+  spec asked = per_lookup(other => @is_asked(other) or batch.has(other))
+  claim result == is_of_use(lookup, asked, @position(), @services, @waited, @policy)
+  claim if every other in useful { @is_asked(other) or batch.has(other) } { result }
+
+  position = @position()
+  answered = @waited + @services.get(lookup).fastest()
+  can_answer = per_lookup(other => {
+    is_put_off = useful.has(other) and not @is_asked(other) and not batch.has(other)
+    position.can_answer.get(other)
+      and (not is_put_off or @policy.has_time_for(answered + @services.get(other).fastest()))
+  })
+
+  can_answer == position.can_answer
+    or Position { ..position, can_answer }.relevance(lookup) == :useful
 }
 
 fn Situation.is_asked(self, lookup: Lookup) -> Bool { @progress.get(lookup) is not none }
