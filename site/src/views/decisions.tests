@@ -161,3 +161,32 @@ test "nobody is kept waiting for a call whose service has slowed too much for th
   expect ending(tab, "Chen Ito")
     == "Referred | may be ineligible | $897 – $1,126 or ineligible | 1.0 s | $106"
 }
+
+test "nothing is bought for someone who needs an answer that has almost no chance to come in time" {
+  tab = open_at_start()
+  tab.type("Building details delay", "10000")
+  tab.type("Longest wait", "6")
+  run_for(tab, 34)
+  for name in ["Marco Singh", "Priya Tran"] {
+    shown = ending(tab, name)
+    expect shown.starts_with("Referred | may be ineligible") and shown.ends_with("0.0 s | $80")
+  }
+}
+
+test "flood isn't bought on the slim chance that there's time for the others after it" {
+  tab = open_at_start()
+  tab.click("Flaky claims")
+  tab.type("Longest wait", "3")
+  run_for(tab, 30)
+  shown = ending(tab, "Marco Singh")
+  expect shown.starts_with("Referred | may be ineligible") and shown.ends_with("0.0 s | $80")
+}
+
+test "asking is shown as dearer than a referral when the calls would seldom come in time" {
+  tab = open_with_limit(0, 6)
+  expect ending(tab, "Amir Haddad")
+    == "Referred | price too uncertain | $1,200 – $1,704 | 0.0 s | $80"
+  shown = tab.texts(last_moves)
+  expect shown[..2] == ["Refer to staff", "$80.00"] and shown[2].starts_with("Ask for")
+  expect (shown[3][1..].to_float() else panic("it's a price")) > 80.0
+}
