@@ -434,3 +434,22 @@ test "flood isn't bought while building details, which it's no use without, is p
   bought = case.calls.map(call => call.lookup)
   expect bought.is_empty() or bought.has(:building)
 }
+
+test "while the settings stay as they are, no fee goes on a call that's dropped before any news" (
+  id: u16,
+  seconds: LongestWait,
+  tenths: PerLookup<u8>,
+  failures: PerLookup<FailurePercent>,
+  costs: Policy,
+) {
+  (services, policy) =
+    (close_to(seconds, tenths, failures), Policy { ..costs, longest_wait: seconds })
+  case = finished(applicant(id), services: services, policy: policy)
+  for call in case.calls {
+    has_heard_since =
+      case.calls.any(it => it.reply != :pending and it.started + it.lasted > call.started)
+    expect has_heard_since
+      or case.stage == :left
+      or case.waited >= call.started + services.get(call.lookup).delay * 6 / 10
+  }
+}
