@@ -60,7 +60,8 @@ test "a customer leaves when their patience runs out" {
 }
 
 test "at the longest wait, the call that's under way is dropped, and the case ends" {
-  case = finished(by_the_river(1), services: answers_at_four, policy: Policy { longest_wait: 3 })
+  var case = Case(by_the_river(1), answers_at_four, Policy {})
+  finish(edit case, answers_at_four, policy: Policy { longest_wait: 3 })
   expect case.stage == :referred and case.waited == 3_000
   expect case.calls.map(call => call.reply) == [Reply.pending]
 }
@@ -86,19 +87,20 @@ test "a case that's already past a new longest wait ends at the next tick, betwe
 }
 
 test "a longest wait that's lifted in time ends nothing" {
-  var case = Case(by_the_river(1), answers_at_four, Policy { longest_wait: 3 })
+  var case = Case(by_the_river(1), answers_at_four, Policy {})
   for _ in 0..29 { case.advance(answers_at_four, Policy { longest_wait: 3 }) }
   finish(edit case, answers_at_four)
   expect case.stage == :quoted(1_296) and not case.decisions.any(it => it.is_time_up)
 }
 
-test "a lookup is only bought if its quickest call would end by the longest wait" {
+test "a lookup is only weighed if its quickest call would end by the longest wait" {
   policy = Policy { longest_wait: 3 }
   just_in_time =
     finished(by_the_river(1), services: flood_service(Service { delay: 5_000 }), policy: policy)
-  expect just_in_time.calls.size == 1 and just_in_time.waited == 3_000
+  expect considered(just_in_time.decisions[0]) == [Lookup.flood]
   too_slow =
     finished(by_the_river(1), services: flood_service(Service { delay: 5_500 }), policy: policy)
+  expect considered(too_slow.decisions[0]).is_empty()
   expect too_slow.calls.is_empty() and too_slow.waited == 0 and too_slow.stage == :referred
 }
 
@@ -118,8 +120,9 @@ test "nothing is bought when a service that's too slow for the longest wait forc
   form = Form { value: 500, setting: :riverside, era: :modern, history: :switching }
   person = Applicant(1, form, Risk { flood: 1, building: 0, claims: 0 }, 45_000)
   slow = flood_service(Service { delay: 9_000 })
-  expect Case(person, slow, Policy { longest_wait: 6 }).is_open()
+  expect considered(Case(person, slow, Policy { longest_wait: 6 }).decisions[0]) == Lookup.all
   case = Case(person, slow, Policy { longest_wait: 5 })
+  expect considered(case.decisions[0]).is_empty()
   expect case.stage == :referred and case.calls.is_empty()
 }
 
@@ -378,7 +381,9 @@ test "once time is up, a case ends at that tick, by the cheaper of a quote and a
 ) {
   (services, unlimited) = (opening.services(), Policy { ..policy, longest_wait: none })
   var case = Case(applicant(id), services, unlimited)
-  for _ in 0..ticks { case.advance(services, unlimited) }
+
+  // With notice, a case often ends early, so the limit is also set just as it's reached.
+  for _ in 0..each(Int(ticks), seconds * 10 - 1) { case.advance(services, unlimited) }
   if not case.is_open() { return }
   due = max(seconds * 1_000, case.waited + 100)
   finish(edit case, services, policy: Policy { ..policy, longest_wait: seconds })
@@ -411,6 +416,14 @@ test "with no limit, people wait as long as they did before there could be one" 
   set_time_limit(120s)
   expect first_six_hundred(:brownout).count(case => case.waited > 10_000) == 249
   expect first_six_hundred(:flaky_claims).map(case => case.waited / 1_000).max() == 26
+}
+
+test "a longest wait that no case can reach changes no decision" {
+  set_time_limit(120s)
+
+  // The three slowest calls, one after another, take 9.1 s.
+  limited = first_six_hundred(:calm, policy: Policy { longest_wait: 10 })
+  expect limited.map(case => case.decisions) == first_six_hundred(:calm).map(case => case.decisions)
 }
 
 test "with a limit, nobody waits longer, and no call is made that would have to come too late" {

@@ -1,5 +1,5 @@
-// Estimates what each course of action will cost. Nothing here has to be right for the rules to
-// hold, since it only ranks the moves that they allow.
+// Estimates what each course of action will cost when time can't run out. Nothing here has to
+// be right for the rules to hold, since it only ranks the moves that they allow.
 import ./applicants { least_patience, most_patience }
 import ./knowledge { Knowledge }
 import ./lookups { Dollars, Lookup, PerLookup, frequency, grades, has_no_repeats, per_lookup }
@@ -25,7 +25,7 @@ pub fn chance_of_leaving(waited: F64, further: F64) -> F64 {
   1.0 - share_who_stay(waited + further) / share_who_stay(waited)
 }
 
-fn share_who_stay(wait: F64) -> F64 {
+pub fn share_who_stay(wait: F64) -> F64 {
   ((F64(most_patience) - wait) / F64(most_patience - least_patience)).clamp(0.0, 1.0)
 }
 
@@ -38,6 +38,13 @@ pub fn expected_error(known: Knowledge, price: Dollars) -> F64 {
   })
 
   F64(errors) / F64(risks.sum(likelihood))
+}
+
+// The cost of a referral, or of a quote if one is allowed and is cheaper.
+pub fn cost_of_ending(known: Knowledge, policy: Policy) -> F64 {
+  referral = F64(policy.referral_cost)
+  price = offer(known, policy.tolerance) else return referral
+  min(referral, expected_error(known, price))
 }
 
 // Every set of these lookups that could be waited for together.
@@ -76,11 +83,7 @@ pub fn Forecast.cost_of_waiting(self, batch: [Lookup]) -> F64 {
 }
 
 fn Forecast.least_cost(self) -> F64 {
-  var least = F64(@policy.referral_cost)
-  if offer(@known, @policy.tolerance) is some(price) {
-    least = min(least, expected_error(@known, price))
-  }
-
+  var least = cost_of_ending(@known, @policy)
   for batch in batches_of(@wanted) { least = min(least, @cost_of_waiting(batch)) }
   least
 }
@@ -101,7 +104,7 @@ fn Estimate.after(self, wait: F64) -> Estimate {
 }
 
 // What could be known once these answers are in, and the chance of each.
-fn possible_news(known: Knowledge, batch: [Lookup]) -> List<(Knowledge, F64)> {
+pub fn possible_news(known: Knowledge, batch: [Lookup]) -> List<(Knowledge, F64)> {
   var news: List<(Knowledge, F64)> = [(known, 1.0)]
   for lookup in batch {
     answers = grades.filter(grade => known.spans.get(lookup).has(grade))

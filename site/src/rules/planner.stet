@@ -1,5 +1,6 @@
 // Lists the moves that the rules allow for one applicant, and ranks them by expected cost.
 import ./applicants { most_patience }
+import ./countdown { Countdown }
 import ./forecast { Estimate, Forecast, batches_of, expected_error }
 import ./knowledge { Knowledge }
 import ./lookups { Dollars, Lookup, PerLookup, has_no_repeats, per_lookup }
@@ -163,17 +164,9 @@ pub fn Situation.choices(self) -> List<Choice> {
 
   // This ties the lookups that are weighed to rule 2.
   prove every lookup: Lookup { useful.has(lookup) == can_affect_outcome(position, lookup) }
-  estimates = per_lookup(lookup => @estimate(lookup))
-  forecast = Forecast {
-    known: @known,
-    waited: F64(@waited),
-    wanted: useful,
-    estimates,
-    policy: @policy,
-  }
-
+  outlook = @outlook(useful)
   moves = @moves(useful)
-  var choices = moves.map(move => Choice { move, expected_cost: cost_of(move, forecast) })
+  var choices = moves.map(move => Choice { move, expected_cost: @cost_of(move, outlook) })
   prove every lookup in useful {
     @is_asked(lookup)
       or any choice in choices { choice.move is :ask(lookups) and lookups.has(lookup) }
@@ -277,14 +270,39 @@ fn Situation.has_use_for(self, lookup: Lookup, batch: [Lookup], useful: [Lookup]
 
 fn Situation.is_asked(self, lookup: Lookup) -> Bool { @progress.get(lookup) is not none }
 
-fn cost_of(move: Move, forecast: Forecast) -> F64 {
-  match move {
-    :quote(price) => expected_error(forecast.known, price)
-    :refer => F64(forecast.policy.referral_cost)
-    :ask(lookups) => forecast.cost_of_waiting(lookups)
+// How the console looks ahead. A longest wait that a case can't reach changes nothing.
+type Outlook = unhurried(Forecast) | hurried(Countdown)
+
+fn Situation.outlook(self, wanted: [Lookup]) -> Outlook {
+  if @policy.longest_wait is some(seconds) and @could_run_out_of_time(wanted) {
+    time_left = seconds * 1_000 - @waited
+    return :hurried(Countdown(@known, wanted, @progress, @waited, time_left, @services, @policy))
+  }
+
+  estimates = per_lookup(lookup => @estimate(lookup))
+  :unhurried(Forecast { known: @known, waited: F64(@waited), wanted, estimates, policy: @policy })
+}
+
+// Whether these answers could miss the longest wait, by a failure or by the slowest calls in turn.
+fn Situation.could_run_out_of_time(self, wanted: [Lookup]) -> Bool {
+  if wanted.is_empty() { return false }
+  slowest = wanted.sum(it => @services.get(it).slowest_from(@progress.get(it) else 0.0))
+  wanted.any(it => @services.get(it).failure_percent > 0)
+    or not @policy.has_time_for(@waited + slowest)
+}
+
+fn Situation.cost_of(self, move: Move, outlook: Outlook) -> F64 {
+  match (move, outlook) {
+    (:quote(price), _) => expected_error(@known, price)
+    (:refer, _) => F64(@policy.referral_cost)
+    (:ask(lookups), :hurried(countdown)) => countdown.cost_of_buying(lookups)
+    (:wait(_), :hurried(countdown)) => countdown.cost_of_buying([])
+    (:ask(lookups), :unhurried(forecast)) => forecast.cost_of_waiting(lookups)
 
     // Waiting commits to nothing, since the console decides again at the first answer.
-    :wait(lookups) => batches_of(lookups).map(batch => forecast.cost_of_waiting(batch)).min()
+    (:wait(lookups), :unhurried(forecast)) => batches_of(lookups)
+        .map(batch => forecast.cost_of_waiting(batch))
+        .min()
       else panic("there's something to wait for")
   }
 }

@@ -40,9 +40,27 @@ const slowest_percent = 140
 
 pub fn Service.fastest(self) -> Millis { @delay * fastest_percent / 100 }
 
-// What's left of the quickest call once it has got this far, which is nothing if it's due already.
-pub fn Service.fastest_from(self, progress: F64) -> Millis {
-  @fastest() - (progress * F64(@delay)).round().to_int_clamped(0, @fastest())
+// What's left of the quickest call, and of the slowest, once it has got this far.
+pub fn Service.fastest_from(self, progress: F64) -> Millis { @left_of(@fastest(), progress) }
+
+pub fn Service.slowest_from(self, progress: F64) -> Millis {
+  @left_of(@delay * slowest_percent / 100, progress)
+}
+
+// Nothing is left of a call that's due already.
+fn Service.left_of(self, length: Millis, progress: F64) -> Millis {
+  length - (progress * F64(@delay)).round().to_int_clamped(0, length)
+}
+
+// The chance that a call that has got this far is still under way after a further wait.
+pub fn Service.chance_of_outlasting(self, progress: F64, wait: Millis) -> F64 {
+  lengths_beyond(progress + F64(wait) / F64(@delay)) / lengths_beyond(progress)
+}
+
+// Of the whole percentages that a call may take, how many it hasn't yet reached.
+fn lengths_beyond(progress: F64) -> F64 {
+  reached = (progress * 100.0).round().clamp(F64(fastest_percent - 1), F64(slowest_percent))
+  F64(slowest_percent) - reached
 }
 
 // How many calls it takes to get an answer, on average.

@@ -1,0 +1,160 @@
+// Estimates what each course of action will cost when time could run out. Average delays won't
+// do then, so this goes by the chance that each answer has come by each moment. Like a forecast, it
+// only ranks the moves that the rules allow.
+import ./forecast { batches_of, cost_of_ending, possible_news, share_who_stay }
+import ./knowledge { Knowledge }
+import ./lookups { Lookup, PerLookup, per_lookup }
+import ./policy { Policy }
+import ./prospect { Prospect }
+import ./services { Millis, Services, tick }
+
+// The time that's left is cut into equal steps, which are single ticks in the last three seconds.
+const most_steps = 30
+
+// The cost from each step onward, for a customer who is still there. The last is at the longest
+// wait.
+type Costs = List<F64>
+
+pub type Countdown {
+  known: Knowledge,
+  policy: Policy,
+  ticks_per_step: F64,
+
+  // The share of customers who are still there at each step.
+  staying: List<F64>,
+  prospects: List<Prospect>,
+  asked: List<Lookup>,
+  unasked: List<Lookup>,
+
+  // What it costs to end the case, by `place_of` what's known. Many plans share each of these.
+  endings: List<F64>,
+}
+
+// `progress` is that of each call that's under way.
+pub fn Countdown.new(
+  known: Knowledge,
+  wanted: [Lookup],
+  progress: PerLookup<F64?>,
+  waited: Millis,
+  time_left: Millis,
+  services: Services,
+  policy: Policy,
+) -> Countdown {
+  ticks = time_left / tick
+  steps = min(ticks, most_steps)
+  moments = List.filled_by(steps + 1, step => step * ticks / steps)
+  var endings = List.filled(125, 0.0)
+  for heard in subsets_of(wanted) {
+    for (news, _) in possible_news(known, heard) {
+      endings[place_of(news)] = cost_of_ending(news, policy)
+    }
+  }
+
+  Countdown {
+    known,
+    policy,
+    ticks_per_step: F64(ticks) / F64(steps),
+    staying: moments.map(moment => share_who_stay(F64(waited + moment * tick))),
+    prospects: Lookup.all.map(it => Prospect(it, services.get(it), progress.get(it), moments)),
+    asked: wanted.filter(lookup => progress.get(lookup) is not none),
+    unasked: wanted.filter(lookup => progress.get(lookup) is none),
+    endings,
+  }
+}
+
+// Each lookup has one of four answers, or isn't known.
+fn place_of(known: Knowledge) -> Int {
+  var place = 0
+  for lookup in Lookup.all {
+    span = known.spans.get(lookup)
+    place = place * 5 + if span.is_known() { span.best } else { 4 }
+  }
+
+  place
+}
+
+fn subsets_of(lookups: [Lookup]) -> List<List<Lookup>> { [List<Lookup>()] + batches_of(lookups) }
+
+// The cost of buying these lookups now, if any, and waiting for them and for whichever calls under
+// way are worth it. It's to the cent, so that waiting for nothing ties with ending the case.
+pub fn Countdown.cost_of_buying(self, bought: [Lookup]) -> F64 {
+  later = @unasked.filter(lookup => not bought.has(lookup))
+  least = subsets_of(@asked)
+      .map(awaited => awaited + bought)
+      .filter(batch => not batch.is_empty())
+      .map(batch => @costs_of_waiting(@known, batch, later, starts: 1)[0])
+      .min()
+    else panic("there's something to wait for")
+
+  least.round_to(2)
+}
+
+// The cost of getting these answers side by side, from each of the first `starts` steps. If they
+// all come in time, the console does whatever is cheapest, which may be to buy `later` ones. If
+// not, it ends the case at the longest wait on those that did.
+fn Countdown.costs_of_waiting(
+  self,
+  known: Knowledge,
+  batch: [Lookup],
+  later: [Lookup],
+  starts: Int,
+) -> Costs {
+  (last, lost) = (@staying.size - 1, F64(@policy.lost_customer_cost))
+
+  // What's saved on losing everyone, when the wait ends at each step with all the answers in.
+  var saved = List.filled(last + 1, 0.0)
+  for (news, chance) in possible_news(known, batch) {
+    for step, cost in @least_costs(news, later) {
+      saved[step] += chance * @staying[step] * (lost - cost)
+    }
+  }
+
+  // On average, an answer comes just after the middle of its step, since it comes on a tick.
+  late = 0.5 + 0.5 / @ticks_per_step
+  saved_in = List.filled_by(last, step => (1.0 - late) * saved[step] + late * saved[step + 1])
+  all_heard = List.filled_by(last + 1, steps => @chance_of_hearing(batch, batch, steps))
+  cut_short = subsets_of(batch)
+    .filter(heard => heard.size < batch.size)
+    .map(heard => (heard, @cost_of_ending_on(known, heard)))
+
+  List.filled_by(starts, start => {
+    left = last - start
+    var savings = 0.0
+    for step in 0..left {
+      savings += (all_heard[step + 1] - all_heard[step]) * saved_in[start + step]
+    }
+
+    for (heard, cost) in cut_short {
+      savings += @chance_of_hearing(heard, batch, left) * @staying[last] * (lost - cost)
+    }
+
+    batch.sum(lookup => @prospects[Int(lookup)].fees[left]) + lost - savings / @staying[start]
+  })
+}
+
+fn Countdown.least_costs(self, known: Knowledge, wanted: [Lookup]) -> Costs {
+  var least = List.filled(@staying.size, @endings[place_of(known)])
+  for batch in batches_of(wanted) {
+    later = wanted.filter(lookup => not batch.has(lookup))
+    for step, cost in @costs_of_waiting(known, batch, later, starts: least.size) {
+      least[step] = min(least[step], cost)
+    }
+  }
+
+  least
+}
+
+// The chance that these lookups of a batch, and no others, answer within so many steps.
+fn Countdown.chance_of_hearing(self, heard: [Lookup], batch: [Lookup], steps: Int) -> F64 {
+  var chance = 1.0
+  for lookup in batch {
+    answered = @prospects[Int(lookup)].answered[steps]
+    chance *= if heard.has(lookup) { answered } else { 1.0 - answered }
+  }
+
+  chance
+}
+
+fn Countdown.cost_of_ending_on(self, known: Knowledge, heard: [Lookup]) -> F64 {
+  possible_news(known, heard).sum(((news, chance)) => chance * @endings[place_of(news)])
+}
