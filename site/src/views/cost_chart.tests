@@ -1,5 +1,5 @@
-import test_tabs { css }
-import ../helpers { open_after_trouble, open_at_start, percent, step }
+import test_tabs { BrowserTab, css }
+import ../helpers { open_after_trouble, open_at_start, percent, run_for, step }
 import ../rules/books { Tally }
 import ../rules/lookups { per_lookup }
 import ../rules/services { Health }
@@ -49,6 +49,38 @@ test "each service's strip shows its own troubles" {
   // The outage runs from 0:14 to 0:20, out of five minutes.
   expect percent(tab, ".spell.is-down", "left") == 5.0
   expect percent(tab, ".spell.is-down", "right") == 93.0
+}
+
+fn strip(lookup: Lookup) -> Text { "[aria-label='{lookup.title} over time']" }
+
+// The times at which a spell's ends are drawn, to the tick, from the start of the chart.
+fn drawn_times(tab: BrowserTab, selector: Str) -> (F64, F64) {
+  style = tab.attribute(css(selector), "style") else panic("a spell is placed by its style")
+  [left, right] = ["left:", "right:"].map(
+    side => style.cut_text(side).1?.cut('%').0.trim().to_float() else panic("it's a percentage")
+  ) else panic("there are two")
+  ((left * 3.0).round_to(1), ((100.0 - right) * 3.0).round_to(1))
+}
+
+// The page at 1:00, after building details was off for one second from this time.
+fn open_after_outage(from: Int) -> BrowserTab {
+  tab = open_at_start()
+  run_for(tab, from)
+  tab.click("Building details online")
+  step(tab, 1)
+  tab.click("Building details online")
+  run_for(tab, 59 - from)
+  tab
+}
+
+test "an outage of one second is on its own strip, at the time that it happened" {
+  set_time_limit(120s)
+  from = each(10, 11)
+  tab = open_after_outage(from)
+  expect Lookup.all.map(lookup => tab.texts(css("{strip(lookup)} .spell")).join(" "))
+    == ["Healthy", "Healthy Down Healthy", "Healthy"]
+  expect drawn_times(tab, ".spell.is-down") == (F64(from), F64(from + 1))
+  if from == 10 { expect tab.texts(css(".totals .figure"))[0] == "$26.07" }
 }
 
 test "pointing at the chart reads an earlier moment, until the pointer leaves" {
