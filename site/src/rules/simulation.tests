@@ -1,4 +1,5 @@
 import ./helpers { Change, Settings, plain_yardstick }
+import ./lookups { Lookup }
 import ./scenarios { Scenario }
 import ./services { Service, healthy }
 
@@ -143,4 +144,36 @@ test "buying every lookup matches a plain model, in the total and the chart, wha
 
   // Each point is still what was right when it was drawn.
   expect simulation.trend.samples.map(sample => sample.yardstick) == drawn
+}
+
+test "the strips give each service's health at every tick, however briefly it lasted" (
+  changes: [(Change, u8); 12],
+) {
+  set_time_limit(120s)
+
+  // The chart begins to scroll at 5:00. With every service down, it's quick to get there.
+  var settings = Settings {
+    services: per_lookup(_ => Service { delay: 500, is_down: true }),
+    policy: Policy {},
+  }
+
+  var simulation = after(each(0, 295_000), services: settings.services)
+  var history = List.filled(simulation.now / tick, settings.services)
+  for (change, luck) in changes {
+    settings.apply(change)
+    for _ in 0..=luck % 25 {
+      simulation.run(tick, settings.services, settings.policy)
+      history.push(settings.services)
+    }
+
+    for lookup in Lookup.all {
+      spells = simulation.trend.spells(lookup)
+      shown = spells.flat_map(spell => List.filled((spell.to - spell.from) / tick, spell.health))
+      expect shown == history[simulation.trend.start() / tick..].map(it => it.get(lookup).health())
+      expect spells[0].from == simulation.trend.start() and spells.all(it => it.from < it.to)
+      for i in 1..spells.size {
+        expect spells[i].from == spells[i - 1].to and spells[i].health != spells[i - 1].health
+      }
+    }
+  }
 }
