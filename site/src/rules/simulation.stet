@@ -160,9 +160,10 @@ pub fn Simulation.run(edit self, time: Millis, services: Services, policy: Polic
       @serve(line, services, policy)
     }
 
+    @trend.note(@now, per_lookup(lookup => services.get(lookup).health()))
     @move_clock(services, policy)
     @close_spare_lines()
-    if @now % sample_interval == 0 { @trend.add(@sample(services)) }
+    if @now % sample_interval == 0 { @trend.add(@sample()) }
   }
 }
 
@@ -257,9 +258,8 @@ fn Simulation.close_spare_lines(edit self) {
   }
 }
 
-fn Simulation.sample(self, services: Services) -> Sample {
-  health = per_lookup(lookup => services.get(lookup).health())
-  var sample = Sample { at: @now, recent: Tally {}, yardstick: Tally {}, health }
+fn Simulation.sample(self) -> Sample {
+  var sample = Sample { at: @now, recent: Tally {}, yardstick: Tally {} }
   for record in @journal.records[max(0, @journal.records.size - cases_per_sample)..] {
     sample.recent.add(record.tally)
     sample.yardstick.add(record.yardstick.tally)

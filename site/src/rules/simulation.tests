@@ -167,7 +167,7 @@ test "the strips give each service's health at every tick, however briefly it la
     }
 
     for lookup in Lookup.all {
-      spells = simulation.trend.spells(lookup)
+      spells = simulation.trend.spells(lookup, simulation.now)
       shown = spells.flat_map(spell => List.filled((spell.to - spell.from) / tick, spell.health))
       expect shown == history[simulation.trend.start() / tick..].map(it => it.get(lookup).health())
       expect spells[0].from == simulation.trend.start() and spells.all(it => it.from < it.to)

@@ -9,14 +9,23 @@ pub const time_kept: Millis = 300_000
 // A sample's tallies cover this many of the latest cases, which smooths out single unlucky ones.
 pub const cases_per_sample = 20
 
-pub data Sample { at: Millis, recent: Tally, yardstick: Tally, health: PerLookup<Health> }
+pub data Sample { at: Millis, recent: Tally, yardstick: Tally }
 
-pub data Trend { samples: List<Sample> = [] }
+// The services' health from this time until the next turn. Trouble can come and go between samples.
+pub data Turn { at: Millis, health: PerLookup<Health> }
+
+pub data Trend { samples: List<Sample> = [], turns: List<Turn> = [] }
 
 pub fn Trend.add(edit self, take sample: Sample) {
   oldest = sample.at - time_kept
   @samples.push(sample)
   @samples.retain(kept => kept.at >= oldest)
+  while @turns.get(1) is some(next) and next.at <= oldest { _ = @turns.remove(0) }
+}
+
+// Notes the health of the services in the tick that began at this time.
+pub fn Trend.note(edit self, at: Millis, health: PerLookup<Health>) {
+  if @turns.last()?.health != health { @turns.push(Turn { at, health }) }
 }
 
 // When the chart begins. It fills from the left, and then scrolls.
@@ -32,15 +41,15 @@ pub fn Trend.nearest(self, time: Millis) -> Sample? { @samples.min_by(it => (it.
 
 pub data Spell { health: Health, from: Millis, to: Millis }
 
-// The stretches of time in which one service's health stayed the same.
-pub fn Trend.spells(self, lookup: Lookup) -> List<Spell> {
+// The stretches of time in which one service's health stayed the same, from the chart's start.
+pub fn Trend.spells(self, lookup: Lookup, now: Millis) -> List<Spell> {
   var spells = List<Spell>()
-  for sample in @samples {
-    health = sample.health.get(lookup)
+  for i, turn in @turns {
+    (health, to) = (turn.health.get(lookup), @turns.get(i + 1)?.at else now)
     if edit spells.last() is some(latest) and latest.health == health {
-      latest.to = sample.at
+      latest.to = to
     } else {
-      spells.push(Spell { health, from: max(sample.at - sample_interval, @start()), to: sample.at })
+      spells.push(Spell { health, from: max(turn.at, @start()), to })
     }
   }
 

@@ -1,19 +1,24 @@
 import ./lookups { per_lookup }
 
-fn sample(at: Millis, cost: Int = 0, yardstick: Int = 0, flood: Health = :healthy) -> Sample {
+fn sample(at: Millis, cost: Int = 0, yardstick: Int = 0) -> Sample {
   Sample {
     at,
     recent: Tally { quoted: 1, fees: cost },
     yardstick: Tally { quoted: 1, fees: yardstick },
-    health: per_lookup(_ => Health.healthy).replacing(:flood, flood),
   }
+}
+
+fn with_flood(health: Health) -> PerLookup<Health> {
+  per_lookup(_ => Health.healthy).replacing(:flood, health)
 }
 
 test "the trend keeps five minutes" {
   var trend = Trend {}
+  trend.note(0, with_flood(:down))
+  trend.note(50_000, with_flood(:healthy))
   for i in 1..=200 { trend.add(sample(i * 2_000)) }
-  expect trend.start() == 100_000 and trend.samples[0].at == 100_000
-  expect trend.spells(:flood) == [Spell { health: :healthy, from: 100_000, to: 400_000 }]
+  expect trend.start() == 100_000 and trend.samples[0].at == 100_000 and trend.turns.size == 1
+  expect trend.spells(:flood, 400_000) == [Spell { health: :healthy, from: 100_000, to: 400_000 }]
 }
 
 test "the ceiling clears both lines" {
@@ -23,19 +28,15 @@ test "the ceiling clears both lines" {
 }
 
 test "spells meet end to end, and belong to one service" {
-  trend = Trend {
-    samples: [
-      sample(2_000),
-      sample(4_000, flood: :down),
-      sample(6_000, flood: :down),
-      sample(8_000),
-    ],
+  var trend = Trend {}
+  for i, health in [Health.healthy, :down, :down, :healthy] {
+    trend.note(i * 2_000, with_flood(health))
   }
 
-  expect trend.spells(:flood) == [
+  expect trend.spells(:flood, 8_000) == [
     Spell { health: :healthy, from: 0, to: 2_000 },
     Spell { health: :down, from: 2_000, to: 6_000 },
     Spell { health: :healthy, from: 6_000, to: 8_000 },
   ]
-  expect trend.spells(:claims).size == 1
+  expect trend.spells(:claims, 8_000).size == 1
 }

@@ -79,7 +79,9 @@ pub view CostChart() {
           <span class="cursor" style.left="{x_of(@trend, sample.at)}%"></span>
         }
       </div>
-      for lookup in Lookup.all { <HealthStrip trend={@trend} lookup={lookup}/> }
+      for lookup in Lookup.all {
+        <HealthStrip trend={@trend} lookup={lookup} now={session.simulation.now}/>
+      }
       <div class="times">
         for minute in 0..=time_kept / 60_000 {
           <span>{clock(@trend.start() + minute * 60_000)}</span>
@@ -105,14 +107,17 @@ view Plot(trend: Trend) {
   </svg>
 }
 
-view HealthStrip(trend: Trend, lookup: Lookup) {
+// The chart scrolls a sample at a time, so the latest ticks wait at its right edge until it does.
+fn x_on_strip(trend: Trend, time: Millis) -> F64 { min(x_of(trend, time), 100.0) }
+
+view HealthStrip(trend: Trend, lookup: Lookup, now: Millis) {
   <span class="service" data-tip={lookup.title}><LookupIcon lookup={lookup}/></span>
   <div class="strip" role="group" aria-label="{lookup.title} over time">
-    for i, spell in trend.spells(lookup) key i {
+    for i, spell in trend.spells(lookup, now) key i {
       <span
         class="spell is-{spell.health.name}"
-        style.left="{x_of(trend, spell.from)}%"
-        style.right="{100.0 - x_of(trend, spell.to)}%"
+        style.left="{x_on_strip(trend, spell.from)}%"
+        style.right="{100.0 - x_on_strip(trend, spell.to)}%"
       >
         <span>{spell.health.label}</span>
       </span>

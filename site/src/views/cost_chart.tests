@@ -1,8 +1,6 @@
 import test_tabs { BrowserTab, css }
 import ../helpers { open_after_trouble, open_at_start, percent, run_for, step }
 import ../rules/books { Tally }
-import ../rules/lookups { per_lookup }
-import ../rules/services { Health }
 
 with test_tabs
 
@@ -127,7 +125,6 @@ test "the keys reach every moment that the pointer does, and stop at each end" {
 }
 
 test "after five minutes, the chart scrolls" {
-  health = per_lookup(_ => Health.healthy)
-  trend = Trend { samples: [Sample { at: 400_000, recent: Tally {}, yardstick: Tally {}, health }] }
+  trend = Trend { samples: [Sample { at: 400_000, recent: Tally {}, yardstick: Tally {} }] }
   expect [100_000, 250_000, 400_000].map(time => x_of(trend, time)) == [0.0, 50.0, 100.0]
 }
