@@ -14,7 +14,7 @@ polyline { stroke: var(--foreground); stroke-width: 1.5; stroke-dasharray: 4 3; 
 
 .service { display: grid; place-items: center end; color: var(--muted-foreground); }
 .service :global(svg) { width: 0.8rem; height: 0.8rem; }
-.strip { position: relative; height: 0.9rem; }
+.strip { position: relative; isolation: isolate; height: 0.9rem; }
 .spell {
   position: absolute;
   inset-block: 0;
@@ -27,8 +27,15 @@ polyline { stroke: var(--foreground); stroke-width: 1.5; stroke-dasharray: 4 3; 
   text-indent: 0.3rem;
 }
 .is-healthy { background: var(--muted); color: var(--muted-foreground); font-weight: 400; }
-.is-slow, .is-flaky { background: color-mix(in oklab, var(--referred) 40%, var(--card)); }
-.is-down { background: color-mix(in oklab, var(--left) 40%, var(--card)); }
+.is-slow, .is-flaky { --trouble: var(--referred); }
+.is-down { --trouble: var(--left); }
+.spell:not(.is-healthy) { min-width: 3px; background: color-mix(in oklab, var(--trouble) 40%, var(--card)); }
+
+/* Brief trouble lies over its neighbors, in full color. Where it's crowded, each kind has a lane. */
+.spell.brief { z-index: 1; border-radius: 1px; background: var(--trouble); }
+.crowded.is-slow { inset-block: 0 68%; }
+.crowded.is-down { inset-block: 34%; }
+.crowded.is-flaky { inset-block: 68% 0; }
 
 /* A spell that's too short for its word shows only its color. */
 @container (max-width: 2.6rem) {

@@ -3,7 +3,7 @@ import ./lookup_mark { LookupIcon }
 import ../rules/books { Expense }
 import ../rules/lookups { Lookup }
 import ../rules/services { Millis }
-import ../rules/trend { Sample, Trend, cases_per_sample, sample_interval, time_kept }
+import ../rules/trend { Sample, Spell, Trend, cases_per_sample, sample_interval, time_kept }
 import ../session
 import ../words/figures { clock, money, money_with_cents }
 
@@ -110,12 +110,35 @@ view Plot(trend: Trend) {
 // The chart scrolls a sample at a time, so the latest ticks wait at its right edge until it does.
 fn x_on_strip(trend: Trend, time: Millis) -> F64 { min(x_of(trend, time), 100.0) }
 
+// Trouble is drawn at least three pixels wide, which is up to this long on a phone.
+const least_drawn: Millis = 4_000
+
+// Such a spell could be hidden by a neighbor that's drawn wider than it lasted.
+fn is_brief(spell: Spell) -> Bool {
+  spell.health != :healthy and spell.to - spell.from < 2 * least_drawn
+}
+
+// Whether a brief spell is so near one of another kind that the two have to share the strip's
+// height.
+fn is_crowded(spell: Spell, spells: [Spell]) -> Bool {
+  is_brief(spell)
+    and spells.any(
+      other => is_brief(other)
+        and other.health != spell.health
+        and (other.from - spell.from).abs() < least_drawn
+    )
+}
+
 view HealthStrip(trend: Trend, lookup: Lookup, now: Millis) {
+  live spells = trend.spells(lookup, now)
+
   <span class="service" data-tip={lookup.title}><LookupIcon lookup={lookup}/></span>
   <div class="strip" role="group" aria-label="{lookup.title} over time">
-    for i, spell in trend.spells(lookup, now) key i {
+    for i, spell in @spells key i {
       <span
         class="spell is-{spell.health.name}"
+        class.brief={is_brief(spell)}
+        class.crowded={is_crowded(spell, @spells)}
         style.left="{x_on_strip(trend, spell.from)}%"
         style.right="{100.0 - x_on_strip(trend, spell.to)}%"
       >

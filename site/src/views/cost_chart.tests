@@ -1,4 +1,4 @@
-import test_tabs { BrowserTab, css }
+import test_tabs { BrowserTab, css, wait }
 import ../helpers { open_after_trouble, open_at_start, percent, run_for, step }
 import ../rules/books { Tally }
 
@@ -81,6 +81,40 @@ test "an outage of one second is on its own strip, at the time that it happened"
   if from == 10 { expect tab.texts(css(".totals .figure"))[0] == "$26.07" }
 }
 
+test "a tick of trouble is wide enough to see, even on a phone and beside other kinds" {
+  set_time_limit(120s)
+  tab = open_at_start()
+  step(tab, 2)
+  tab.click("Resume")
+  wait(50ms)
+  for (control, value) in [("delay", "9000"), ("failures", "30")] {
+    tab.type("Flood risk {control}", value)
+    wait(100ms)
+  }
+
+  tab.click("Flood risk online")
+  wait(100ms)
+  tab.click("All healthy")
+  step(tab, 5)
+  expect drawn_times(tab, ".spell.is-down") == (2.2, 2.3)
+
+  // Each has a lane of its own, from top to bottom.
+  for width in [360, 1280] {
+    tab.resize(width, 800)
+    boxes = ["slow", "down", "flaky"].map(kind => tab.bounding_box(css(".spell.is-{kind}")))
+    expect boxes.all(box => box.width >= 3.0 and box.height >= 3.0)
+    for i in 1..3 { expect boxes[i].y >= boxes[i - 1].y + boxes[i - 1].height }
+  }
+}
+
+test "brief trouble only gives up the strip's full height to brief trouble of another kind" {
+  outage = Spell { health: :down, from: 10_000, to: 10_100 }
+  expect is_crowded(outage, [outage, Spell { health: :slow, from: 10_100, to: 11_000 }])
+  expect not is_crowded(outage, [outage, Spell { health: :slow, from: 10_100, to: 60_000 }])
+  expect not is_crowded(outage, [outage, Spell { health: :healthy, from: 10_100, to: 11_000 }])
+  expect not is_crowded(outage, [outage, Spell { health: :down, from: 11_000, to: 12_000 }])
+}
+
 test "pointing at the chart reads an earlier moment, until the pointer leaves" {
   set_time_limit(120s)
   tab = open_after_trouble()
@@ -127,4 +161,7 @@ test "the keys reach every moment that the pointer does, and stop at each end" {
 test "after five minutes, the chart scrolls" {
   trend = Trend { samples: [Sample { at: 400_000, recent: Tally {}, yardstick: Tally {} }] }
   expect [100_000, 250_000, 400_000].map(time => x_of(trend, time)) == [0.0, 50.0, 100.0]
+
+  // Trouble since the latest sample is still on its strip.
+  expect [250_000, 401_000].map(time => x_on_strip(trend, time)) == [50.0, 100.0]
 }
