@@ -22,6 +22,8 @@ pub type Countdown {
 
   // The share of customers who are still there at each step.
   staying: List<F64>,
+
+  // By lookup. Those that aren't wanted are left empty.
   prospects: List<Prospect>,
   asked: List<Lookup>,
   unasked: List<Lookup>,
@@ -50,12 +52,17 @@ pub fn Countdown.new(
     }
   }
 
+  var prospects = List.filled(Lookup.all.size, Prospect { answered: [], fees: [] })
+  for it in wanted {
+    prospects[Int(it)] = Prospect(it, services.get(it), progress.get(it), moments)
+  }
+
   Countdown {
     known,
     policy,
     ticks_per_step: F64(ticks) / F64(steps),
     staying: moments.map(moment => share_who_stay(F64(waited + moment * tick))),
-    prospects: Lookup.all.map(it => Prospect(it, services.get(it), progress.get(it), moments)),
+    prospects,
     asked: wanted.filter(lookup => progress.get(lookup) is not none),
     unasked: wanted.filter(lookup => progress.get(lookup) is none),
     endings,

@@ -23,14 +23,17 @@ pub fn Prospect.new(lookup: Lookup, service: Service, progress: F64?, lengths: [
 // How many calls are expected to have ended by each tick.
 fn calls_ended(service: Service, progress: F64, ticks: Int) -> List<F64> {
   failing = F64(service.failure_percent) / 100.0
-  retry = chances_of_ending(service, 0.0, ticks)
+  retry = chances_of_ending(service, 0.0, min(ticks, service.slowest_from(0.0).ceil_div(tick)))
+  shortest = retry.find_where(chance => chance > 0.0) else retry.size
   var ending = chances_of_ending(service, progress, ticks), ended = List<F64>(), so_far = 0.0
   for at in 0..=ticks {
     so_far += ending[at]
     ended.push(so_far)
     failures = ending[at] * failing
     if failures == 0.0 { continue }
-    for length in 1..=ticks - at { ending[at + length] += failures * retry[length] }
+    for length in shortest..min(retry.size, ticks - at + 1) {
+      ending[at + length] += failures * retry[length]
+    }
   }
 
   ended
