@@ -109,6 +109,21 @@ test "rivals live through my longest wait, and buying every lookup doesn't" {
   expect cells(tab, 2) == ["$44.00", "$106.00", "$44.00", "$26.00"]
 }
 
+test "rivals plan around the longest wait, and give up on calls that can't end by it" {
+  // Set before no. 1 arrives, nothing is bought. Set a second later, the fees are already spent.
+  (at, seconds, cost) = each((0, "6", "$80.00"), (1, "5", "$106.00"))
+  tab = open_trial([0, 10])
+  step(tab, at)
+  tab.type("Longest wait", seconds)
+  step(tab, 2 - at)
+  tab.click("Stop trial")
+
+  // By now it's over in every row, so lifting the limit is too late to help.
+  tab.type("Longest wait", "31")
+  run_for(tab, 16)
+  expect cells(tab, 2) == [cost, cost, cost, "$26.00"]
+}
+
 test "my own widest range moves only the console, whose row says so" {
   set_time_limit(120s)
   tab = open_trial([20, 50])
