@@ -36,7 +36,15 @@ goes back to. Start over keeps the setting.
   usual reasons.
 - **Nothing is bought that would come too late,** since it couldn't affect the outcome. If a
   service's quickest call, at 60% of its delay, would end after the longest wait, it "can't answer
-  in time". So a case may end well before the longest wait, or at once.
+  in time". Nor is a lookup bought if it's no use without another that's being put off until too
+  late, which is when the two quickest calls, one after the other, would end after the longest wait.
+  A purchase is judged on the settings in force when it's made.
+- **Nobody waits for what can't come.** A call that's under way only counts while it could still end
+  by the longest wait, at its quickest, given how far it has got and its service's present delay.
+  Once no answer that matters can come in time, the console quotes or refers at its next look,
+  within half a second.
+- **The console plans around it.** Expected costs allow for answers, retries and later lookups that
+  may miss the longest wait. So a case may end well before it, or at once.
 - **Rivals** live through your longest wait. Buying every lookup has no limit.
 
 After any tick, no case that has waited the longest wait is still open, whether it's the console's
@@ -110,6 +118,9 @@ console decides, and nothing in the totals, the board, the chart or "Finished ca
 - **Run a trial** to compare policies side by side, or to see whether a lookup earns its fee.
 - **Read the cost** in the totals, the chart and the list of finished cases. Point at the chart, or
   focus it and use the arrow keys, to read an earlier moment.
+- **See the trouble** in the strips under the chart. They show every spell that lasted a tick or
+  more, from when it began, and at least three pixels wide. Brief spells of different kinds that are
+  close together share the strip's height: slow at the top, then down, then flaky.
 
 "How it works" has the rate card, the longest wait, how the totals are counted, how trials work, and
 the keys.
@@ -123,16 +134,13 @@ ones are on the type `Case`.
 1. **The price that full information would give is always within the range,** both now and at each
    earlier decision. The range is no wider than it has to be: some possible answers give each end.
    An ineligible applicant has no such price, and always counts as possibly ineligible.
-2. **No lookup is bought when it can't affect the outcome.** This is only partly proved. When a
-   lookup is bought, its answer could change the full price or eligibility. It could also change how
-   the case ends, supposing that every service that's able to answer then did so. So nothing is
-   bought from a service that's down, or when an outage forces a referral anyway.
+2. **No lookup is bought when it can't affect the outcome.** When a lookup is bought, its answer
+   could change the full price or eligibility. It could also change how the case ends, supposing
+   that every service that's able to answer then did so. With a longest wait, that still holds
+   without any lookup that's being put off until too late. So nothing is bought from a service
+   that's down, or when an outage or the longest wait forces a referral anyway. That the console
+   then goes on to wait for what it bought, and to buy what it put off, is only tested.
 3. **No quote is issued while a missing answer could make the applicant ineligible.**
-
-**With a longest wait, rule 2 can fail,** for the console and for rivals. Nothing proves that the
-other answers that a lookup depends on will be bought, or will come in time. The console may buy one
-lookup and put off another until it's too late. It may also count on a call that's under way, though
-you've since shortened the limit or slowed its service. [REVIEWS.md](REVIEWS.md) has examples.
 
 It's also proved that a quote is within the policy's percentage of the applicant's own full price,
 and that a quote is allowed whenever eligibility is sure and the range is narrow enough.
@@ -150,11 +158,11 @@ and that a quote is allowed whenever eligibility is sure and the range is narrow
   answer and how wide a range may be. A case also keeps the settings of its latest tick, so a
   finished one keeps those that it finished under.
 - No service counts as able to answer while it's down, or once a case reaches the longest wait. Any
-  other counts if it has a call under way, however slow. With no call under way, it counts if its
-  quickest call, at 60% of its delay, would end before the case is 45 seconds old. For an answer
-  that's still missing, that call also has to end by the longest wait.
+  other counts if it has a call under way, or if its quickest call, at 60% of its delay, would end
+  before the case is 45 seconds old. For an answer that's still missing, the quickest call also has
+  to end by the longest wait, less however far a call that's under way has got.
 - The moves that are weighed always include a referral, any quote that's allowed, and asking for
-  each lookup that can affect the outcome and isn't under way.
+  each lookup that can affect the outcome and isn't under way, alone or with others.
 - No form rules out its applicant's true answers, and working out an offer always returns.
 
 **So is the longest wait:**
@@ -163,11 +171,16 @@ and that a quote is allowed whenever eligibility is sure and the range is narrow
   rival in a trial. For the board, that also holds by the clock, from when each applicant was due.
 - No lookup is bought if even its quickest call would end after the longest wait that's set then.
   Most calls take longer than that, so one may still come too late, and be paid for.
+- A case only stays open past one of its looks, twice a second, if a call is under way that can
+  affect the outcome, and so could still end by the longest wait.
 - A decision is marked as out of time exactly when it's made at or past the longest wait, and so
   never with no limit. Such a decision weighs neither asking nor waiting.
 
 That the cheaper of a quote and a referral is then chosen, and the heading "Time's up", are only
 tested. So is that every decision and figure with no limit is what it was before there could be one.
+So are the plans. Over the first 600 applicants, in each scenario and with each longest wait, a test
+checks that the average cost is at most $2 above that with any shorter wait, and above that of a
+console that didn't plan, and that first decisions expect within 15% of it.
 
 **So are the totals,** as claims on `Journal` and `Simulation`:
 
@@ -228,19 +241,21 @@ costs for each applicant, and all that the page draws and says. Page tests read 
 the drawings, and check that each figure in "Finished cases" has a label, and room for it, on a
 phone. A generated test checks the three rules, and every lookup that was weighed, against a plain
 model, while the services and the policy change in the middle of a case. Another checks buying every
-lookup, in the total and on the chart, against a plain model through twenty such changes.
+lookup, in the total and on the chart, against a plain model through twenty such changes, and a
+third checks the strips against the services' health at every tick.
 
 ## Choices where the brief was silent
 
 - The console makes the allowed move with the lowest expected cost, looking ahead over every order
   in which it could ask. It knows each service's current delay and failure rate, how common each
   answer is, and that patience is spread evenly from 3 to 45 seconds.
-- Expected costs are estimates from each service's average delay. They run about a tenth too low
-  under "Everything slow", since the last of several calls takes longer than the average one.
-- Apart from leaving out lookups that can't answer in time, those estimates don't allow for the
-  longest wait. So a limit that a service can only just meet may cost more than a shorter one. Under
-  "Everything slow", the first 600 applicants average $65.26 at 5 s, where nothing is bought, $83.89
-  at 6 s, and $45.93 with no limit.
+- With no limit, expected costs are estimates from each service's average delay. They run about a
+  tenth too low under "Everything slow", since the last of several calls takes longer than the
+  average one. The same estimates serve while a case can't reach the longest wait, because none of
+  the lookups that matter can fail and their slowest calls, one after another, would end in time.
+- Otherwise they go by the chance that each answer has come by each moment. They suppose that the
+  console waits for all that it asks for together, and asks again after each failure while there's
+  time. It may really stop sooner, so they run a little high when calls fail.
 - A quote on a range is the average of the possible prices, weighted by how likely each is.
 - Someone who is sure to be ineligible is referred, for staff to decline.
 - Every call is paid for, even if it fails or is dropped. A case enters the totals when it finishes.

@@ -1,5 +1,7 @@
 # Reviews
 
+All that the two reviews of 2027-01-09 found, or left for the owner to decide, has since been fixed.
+
 ## 2027-01-09, of c21c398
 
 Each input below begins with Pause, the settings given and Start over. Other settings are at their

@@ -43,6 +43,8 @@ test "the guide explains the longest wait" {
   guide = tab.texts(css("dialog p")).join(" ")
   expect tab.texts(css("dialog h3")).has("The longest wait")
   expect guide.contains("its time's up") and guide.contains("the two costs and the longest wait")
+  expect guide.contains("plans around the longest wait")
+    and guide.contains("put off until too late")
 }
 
 test "keys step, pause and pick a scenario" {

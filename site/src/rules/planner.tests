@@ -52,7 +52,7 @@ test "a service can't answer if it's down, or if everyone would have left by the
   expect not Situation { ..slow, waited: 27_000 }.can_answer(:flood)
 }
 
-test "with no limit, a call that's under way can answer however late it is, unless its service is down" {
+test "with no limit, a call under way can answer however late it is, unless its service is down" {
   progress = PerLookup<F64?> { flood: 0.9, building: none, claims: none }
   slow = situation(knowing(500, flood: (0, 1)), flood: Service { delay: 30_000 })
   late = Situation { ..slow, progress, waited: 44_000 }

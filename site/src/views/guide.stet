@@ -78,8 +78,15 @@ view Deciding() {
     "clock runs. Finished cases stay as they are. The far end of the slider is “No limit”."
   </p>
   <p>
-    "A lookup isn't bought if even its quickest call would come too late, so a case may end well "
-    "before its time is up. Otherwise, the console's estimates don't allow for being cut short."
+    "A lookup isn't bought if even its quickest call would come too late, or if it's no use "
+    "without another that it would put off until too late. A call that's under way only counts "
+    "while it could still end in time, given how far it has got and its service's present delay. "
+    "Once no answer that matters can come in time, the console quotes or refers at its next look."
+  </p>
+  <p>
+    "The console plans around the longest wait. Its expected costs allow for answers, retries and "
+    "later lookups that may miss it, so it seldom pays for a call that has only a slim chance. A "
+    "case may therefore end well before its time is up, or at once."
   </p>
   <h3>"The totals"</h3>
   <p>
@@ -89,6 +96,10 @@ view Deciding() {
   <p>
     "Nobody is held back. An applicant arrives every two seconds, however many cases are open. "
     "Anyone who leaves is a lost customer, eligible or not."
+  </p>
+  <p>
+    "The strips under the chart show each service's health. Every spell of trouble is there, from "
+    "the moment that it began. A brief one is drawn wider than it lasted, so that you can see it."
   </p>
   <h3>"Buying every lookup"</h3>
   <p>
