@@ -346,6 +346,8 @@ fn Case.decide(edit self, has_news: Bool = false) {
     :ask(lookups) => {
       spec earlier = @calls
       @calls.append(buy(lookups, position, @waited, @applicant.id, @calls))
+
+      // The calls now under way are those that were, and those just bought.
       prove identical(@calls[..earlier.size], earlier)
       prove @calls[earlier.size].reply == :pending and @calls[earlier.size].lookup == lookups[0]
       prove every i, lookup in lookups {
@@ -358,10 +360,11 @@ fn Case.decide(edit self, has_news: Bool = false) {
       }
     }
 
-    // Waiting some more isn't worth a line in the record, unless the grounds for it have changed.
     :wait(lookups) => {
       prove can_affect_outcome(position, lookups[0]) and @pending_call(lookups[0]) is not none
       prove any call in @calls { call.reply == :pending and call.lookup == lookups[0] }
+
+      // Waiting some more isn't worth a line in the record, unless the grounds for it have changed.
       if not has_news and @decisions.last()?.position == position {
         prove @decisions.last() is some(latest) and identical(latest.position, position)
         return

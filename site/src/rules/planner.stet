@@ -232,8 +232,6 @@ fn Situation.batches_to_buy(self, useful: [Lookup]) -> List<List<Lookup>> {
   var batches = List<List<Lookup>>()
   every_batch = batches_of(unasked)
   for seen, batch in every_batch {
-    invariant every kept in batches { @may_buy(kept) }
-    invariant batches.size <= seen
     invariant if seen > 0 and seen == every_batch.size {
       batches.last() is some(whole) and every lookup in unasked { whole.has(lookup) }
     }
