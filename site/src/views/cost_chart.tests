@@ -51,6 +51,11 @@ test "each service's strip shows its own troubles" {
 
 fn strip(lookup: Lookup) -> Text { "[aria-label='{lookup.title} over time']" }
 
+// The spells on each service's strip, from left to right.
+fn strips(tab: BrowserTab) -> List<Text> {
+  Lookup.all.map(lookup => tab.texts(css("{strip(lookup)} .spell")).join(" "))
+}
+
 // The times at which a spell's ends are drawn, to the tick, from the start of the chart.
 fn drawn_times(tab: BrowserTab, selector: Str) -> (F64, F64) {
   style = tab.attribute(css(selector), "style") else panic("a spell is placed by its style")
@@ -75,10 +80,40 @@ test "an outage of one second is on its own strip, at the time that it happened"
   set_time_limit(120s)
   from = each(10, 11)
   tab = open_after_outage(from)
-  expect Lookup.all.map(lookup => tab.texts(css("{strip(lookup)} .spell")).join(" "))
-    == ["Healthy", "Healthy Down Healthy", "Healthy"]
+  expect strips(tab) == ["Healthy", "Healthy Down Healthy", "Healthy"]
   expect drawn_times(tab, ".spell.is-down") == (F64(from), F64(from + 1))
   if from == 10 { expect tab.texts(css(".totals .figure"))[0] == "$26.07" }
+}
+
+test "a strip reads as its service does, and has nothing for a change that lasted no tick" {
+  tab = open_at_start()
+  tab.type("Flood risk delay", "4500")
+  tab.type("Building details delay", "5000")
+  tab.type("Past claims delay", "5000")
+  tab.type("Past claims failures", "5")
+  step(tab, 4)
+  expect tab.texts(css(".health")) == ["Healthy", "Slow", "Flaky"]
+  expect strips(tab) == ["Healthy", "Slow", "Flaky"]
+
+  for _ in 0..2 { tab.click("Past claims online") }
+  step(tab, 2)
+  expect strips(tab) == ["Healthy", "Slow", "Flaky"]
+  tab.click("Start over")
+  expect strips(tab) == ["", "", ""]
+}
+
+test "an outage scrolls off its strip with the chart" {
+  set_time_limit(120s)
+  tab = open_at_start()
+  tab.click("Building outage")
+  run_for(tab, 120)
+  tab.click("All healthy")
+  run_for(tab, 240)
+  expect tab.texts(css(".times span")) == ["1:00", "2:00", "3:00", "4:00", "5:00", "6:00"]
+  expect strips(tab) == ["Healthy", "Down Healthy", "Healthy"]
+  expect drawn_times(tab, ".spell.is-down") == (0.0, 60.0)
+  run_for(tab, 60)
+  expect strips(tab) == ["Healthy", "Healthy", "Healthy"]
 }
 
 test "a tick of trouble is wide enough to see, even on a phone and beside other kinds" {

@@ -1,5 +1,5 @@
 import test_tabs { BrowserTab, css, open_tab }
-import ../helpers { open_trial, run_for, step, time_shown }
+import ../helpers { open_at_start, open_trial, run_for, step, time_shown }
 
 with test_tabs
 
@@ -122,6 +122,23 @@ test "rivals plan around the longest wait, and give up on calls that can't end b
   tab.type("Longest wait", "31")
   run_for(tab, 16)
   expect cells(tab, 2) == [cost, cost, cost, "$26.00"]
+}
+
+test "under a longest wait, a rival that moved up a letter and a new one each get their own row" {
+  set_time_limit(120s)
+  tab = open_at_start()
+  tab.click("Flaky claims")
+  tab.type("Longest wait", "8")
+  for label in ["Remove rival A", "Add a rival", "Rival B without past claims", "Start trial"] {
+    tab.click(label)
+  }
+
+  run_for(tab, 120)
+  expect counting(tab).starts_with("Nos. 1 to 56 are counted")
+  expect cells(tab, 1)[1..3]
+    == ["Rival A Widest range 50%", "Rival B Widest range 20%, without past claims"]
+  expect cells(tab, 2) == ["$40.45", "$35.11", "$51.39", "$63.18"]
+  expect cells(tab, 9)[1..] == ["No clear difference", "Dearer", "Dearer"]
 }
 
 test "my own widest range moves only the console, whose row says so" {
