@@ -1,5 +1,5 @@
 import ./applicants { Era, Form, History, Setting, applicant }
-import ./forecast { batches_of }
+import ./batches { batches_of }
 import ./helpers { by_the_river, finish, finished, flood_service }
 import ./lookups { PerLookup, grades }
 import ./planner { Move }

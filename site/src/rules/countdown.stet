@@ -1,7 +1,7 @@
 // Estimates what each course of action will cost when time could run out. Average delays won't
-// do then, so this goes by the chance that each answer has come by each moment. Like a forecast, it
-// only ranks the moves that the rules allow.
-import ./forecast { batches_of, cost_of_ending, possible_news, share_who_stay }
+// do then, so this goes by the chance that each answer has come by each moment.
+import ./batches { batches_of, subsets_of }
+import ./expectations { cost_of_ending, possible_news, share_who_stay }
 import ./knowledge { Knowledge }
 import ./lookups { Lookup, PerLookup, per_lookup }
 import ./policy { Policy }
@@ -79,8 +79,6 @@ fn place_of(known: Knowledge) -> Int {
 
   place
 }
-
-fn subsets_of(lookups: [Lookup]) -> List<List<Lookup>> { [List<Lookup>()] + batches_of(lookups) }
 
 // The cost of buying these lookups now, if any, and waiting for them and for whichever calls under
 // way are worth it. It's to the cent, so that waiting for nothing ties with ending the case.

@@ -14,16 +14,6 @@ test "nobody leaves in three seconds, and everybody has by 45" {
   expect chance_of_leaving(45_000.0, 100.0) == 1.0
 }
 
-test "the expected error weighs each answer by how common it is" {
-  // (8 × 37 + 5 × 59) / 13
-  expect expected_error(knowing(500, flood: (0, 1)), 1237).to_fixed(2) == "45.46"
-}
-
-test "three lookups make seven batches" {
-  names = batches_of(Lookup.all).map(batch => batch.map(it => "{Char(it.name[0])}").join(""))
-  expect names.sorted() == ["b", "bc", "c", "f", "fb", "fbc", "fc"]
-}
-
 test "waiting costs the fee, the customers who leave, and the referrals of those who stay" {
   // Half leave, and a fifth of the rest turn out to be ineligible: 8 + 180 / 2 + 80 / 2 / 5.
   here = forecast(knowing(500, flood: (1, 3)), [:flood], 24_000.0)

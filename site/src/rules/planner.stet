@@ -1,7 +1,9 @@
 // Lists the moves that the rules allow for one applicant, and ranks them by expected cost.
 import ./applicants { most_patience }
+import ./batches { batches_of }
 import ./countdown { Countdown }
-import ./forecast { Estimate, Forecast, batches_of, expected_error }
+import ./expectations { expected_error }
+import ./forecast { Estimate, Forecast }
 import ./knowledge { Knowledge }
 import ./lookups { Dollars, Lookup, PerLookup, has_no_repeats, per_lookup }
 import ./offer { offer }
