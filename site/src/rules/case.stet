@@ -3,11 +3,13 @@
 import ./applicants { Applicant }
 import ./knowledge { Knowledge, Span }
 import ./lookups { Dollars, Lookup, Risk, per_lookup }
-import ./planner { Choice, Situation, is_able, is_of_use }
+import ./moves { is_allowed, is_of_use }
+import ./planner { Choice, ranked_choices }
 import ./policy { Policy }
 import ./rating { full_price, is_eligible }
 import ./relevance { Position, can_affect_outcome }
 import ./services { Millis, Reply, Request, Services, luck_of, tick }
+import ./situation { Situation, is_able }
 
 part blindness
 
@@ -338,9 +340,9 @@ fn Case.decide(edit self, has_news: Bool = false) {
   claim if @is_open() { @has_reason_to_wait() }
 
   situation = @situation()
-  (position, choices) = (situation.position(), situation.choices())
+  (position, choices) = (situation.position(), ranked_choices(situation))
   move = choices[0].move
-  prove situation.allows(move)
+  prove is_allowed(move, situation)
   prove @stands_at(position, @calls, @services, @policy)
   match move {
     :ask(lookups) => {

@@ -2,7 +2,7 @@ import ./applicants { Era, Form, History, Setting, applicant }
 import ./batches { batches_of }
 import ./helpers { by_the_river, finish, finished, flood_service }
 import ./lookups { PerLookup, grades }
-import ./planner { Move }
+import ./moves { Move }
 import ./policy { LongestWait }
 import ./scenarios { Scenario }
 import ./services { FailurePercent, Service, healthy }

@@ -1,12 +1,14 @@
 // Estimates what each course of action will cost when time could run out. Average delays won't
 // do then, so this goes by the chance that each answer has come by each moment.
+import ./assessment { Assessment }
 import ./batches { batches_of, subsets_of }
 import ./expectations { cost_of_ending, possible_news, share_who_stay }
 import ./knowledge { Knowledge }
-import ./lookups { Lookup, PerLookup, per_lookup }
+import ./lookups { Lookup }
 import ./policy { Policy }
 import ./prospect { Prospect }
-import ./services { Millis, Services, tick }
+import ./services { tick }
+import ./situation { Situation }
 
 // The time that's left is cut into equal steps, which are single ticks in the last three seconds.
 const most_steps = 30
@@ -23,7 +25,7 @@ pub type Countdown {
   // The share of customers who are still there at each step.
   staying: List<F64>,
 
-  // By lookup. Those that aren't wanted are left empty.
+  // By lookup. Those that aren't useful are left empty.
   prospects: List<Prospect>,
   asked: List<Lookup>,
   unasked: List<Lookup>,
@@ -32,28 +34,23 @@ pub type Countdown {
   endings: List<F64>,
 }
 
-// `progress` is that of each call that's under way.
-pub fn Countdown.new(
-  known: Knowledge,
-  wanted: [Lookup],
-  progress: PerLookup<F64?>,
-  waited: Millis,
-  time_left: Millis,
-  services: Services,
-  policy: Policy,
-) -> Countdown {
-  ticks = time_left / tick
+// It's only for a situation that has a longest wait.
+pub fn Countdown.new(assessment: Assessment) -> Countdown {
+  Situation { known, waited, progress, services, policy } = assessment.situation
+  useful = assessment.useful
+  seconds = policy.longest_wait else panic("there's a longest wait to count down to")
+  ticks = (seconds * 1_000 - waited) / tick
   steps = min(ticks, most_steps)
   moments = List.filled_by(steps + 1, step => step * ticks / steps)
   var endings = List.filled(125, 0.0)
-  for heard in subsets_of(wanted) {
+  for heard in subsets_of(useful) {
     for (news, _) in possible_news(known, heard) {
       endings[place_of(news)] = cost_of_ending(news, policy)
     }
   }
 
   var prospects = List.filled(Lookup.all.size, Prospect { answered: [], fees: [] })
-  for it in wanted {
+  for it in useful {
     prospects[Int(it)] = Prospect(it, services.get(it), progress.get(it), moments)
   }
 
@@ -63,8 +60,8 @@ pub fn Countdown.new(
     ticks_per_step: F64(ticks) / F64(steps),
     staying: moments.map(moment => share_who_stay(F64(waited + moment * tick))),
     prospects,
-    asked: wanted.filter(lookup => progress.get(lookup) is not none),
-    unasked: wanted.filter(lookup => progress.get(lookup) is none),
+    asked: assessment.asked(),
+    unasked: assessment.unasked(),
     endings,
   }
 }
@@ -137,10 +134,10 @@ fn Countdown.costs_of_waiting(
   })
 }
 
-fn Countdown.least_costs(self, known: Knowledge, wanted: [Lookup]) -> Costs {
+fn Countdown.least_costs(self, known: Knowledge, useful: [Lookup]) -> Costs {
   var least = List.filled(@staying.size, @endings[place_of(known)])
-  for batch in batches_of(wanted) {
-    later = wanted.filter(lookup => not batch.has(lookup))
+  for batch in batches_of(useful) {
+    later = useful.filter(lookup => not batch.has(lookup))
     for step, cost in @costs_of_waiting(known, batch, later, starts: least.size) {
       least[step] = min(least[step], cost)
     }

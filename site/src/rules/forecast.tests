@@ -1,9 +1,9 @@
-import ./helpers { knowing }
+import ./helpers { all_taking, knowing, situation }
+import ./services { Delay }
 
-// Every lookup takes `wait`, and none has been asked for.
-fn forecast(known: Knowledge, wanted: List<Lookup>, wait: F64) -> Forecast {
-  estimates = per_lookup(lookup => Estimate { fees: F64(lookup.fee), wait, is_asked: false })
-  Forecast { known, waited: 0.0, wanted, estimates, policy: Policy {} }
+// Every lookup takes this long, and none has been asked for.
+fn forecast(known: Knowledge, delay: Delay) -> Forecast {
+  Forecast(Assessment(situation(known, services: all_taking(delay))))
 }
 
 test "nobody leaves in three seconds, and everybody has by 45" {
@@ -16,14 +16,24 @@ test "nobody leaves in three seconds, and everybody has by 45" {
 
 test "waiting costs the fee, the customers who leave, and the referrals of those who stay" {
   // Half leave, and a fifth of the rest turn out to be ineligible: 8 + 180 / 2 + 80 / 2 / 5.
-  here = forecast(knowing(500, flood: (1, 3)), [:flood], 24_000.0)
-  expect here.cost_of_waiting([:flood]).to_fixed(2) == "106.00"
+  here = forecast(knowing(500, flood: (1, 3)), 24_000)
+  expect here.cost_of_buying([:flood]).to_fixed(2) == "106.00"
 }
 
 test "asking one at a time saves the second fee when the first answer ends the case" {
-  here = forecast(knowing(500, flood: (1, 3), building: (0, 2)), [:flood, :building], 1_000.0)
-  expect here.cost_of_waiting([:flood, :building]).to_fixed(2) == "36.00"  // 8 + 12 + 80 / 5
-  expect here.cost_of_waiting([:flood]).to_fixed(2) == "33.60"  // 8 + 12 × 4 / 5 + 80 / 5
+  here = forecast(knowing(500, flood: (1, 3), building: (0, 2)), 1_000)
+  expect here.cost_of_buying([:flood, :building]).to_fixed(2) == "36.00"  // 8 + 12 + 80 / 5
+  expect here.cost_of_buying([:flood]).to_fixed(2) == "33.60"             // 8 + 12 × 4 / 5 + 80 / 5
+}
+
+test "failures make a lookup dearer and slower" {
+  estimate = Estimate(:flood, Service { delay: 6_000, failure_percent: 50 }, none)
+  expect (estimate.fees, estimate.wait) == (16.0, 12_000.0)
+}
+
+test "a call that's under way is already paid for, and only its retries aren't" {
+  estimate = Estimate(:flood, Service { delay: 4_000, failure_percent: 50 }, 0.25)
+  expect (estimate.fees, estimate.wait) == (8.0, 7_000.0)
 }
 
 test "only a call that's under way gets nearer while the console waits for another" {

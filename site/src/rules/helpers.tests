@@ -2,11 +2,12 @@ import ./applicants { Applicant, Form, Patience }
 import ./books { Tally }
 import ./case { Case }
 import ./knowledge { Knowledge, Span }
-import ./lookups { Grade, Lookup, PerLookup, Risk }
+import ./lookups { Grade, Lookup, PerLookup, Risk, per_lookup }
 import ./policy { LongestWait, Policy }
 import ./rating { HomeValue, is_eligible }
 import ./scenarios { Scenario }
 import ./services { Delay, FailurePercent, Millis, Request, Service, Services, healthy, luck_of }
+import ./situation { Situation }
 
 // Each pair is the best and the worst answer that a lookup could give.
 pub fn knowing(
@@ -21,6 +22,17 @@ pub fn knowing(
 
 fn span(ends: (Grade, Grade)) -> Span { Span { best: ends.0, worst: ends.1 } }
 
+// The start of a case. No call is under way, unless the one for flood has made some progress.
+pub fn situation(
+  known: Knowledge,
+  services: Services = healthy,
+  policy: Policy = Policy {},
+  flood_progress: F64? = none,
+) -> Situation {
+  progress = PerLookup<F64?> { flood: flood_progress, building: none, claims: none }
+  Situation { known, waited: 0, progress, services, policy }
+}
+
 // An applicant with a new $500,000 home by the river, so that only the flood risk is in doubt.
 pub fn by_the_river(flood: Grade, patience: Patience = 45_000, id: Int = 1) -> Applicant {
   form = Form { value: 500, setting: :riverside, era: :new, history: :renewing }
@@ -28,6 +40,12 @@ pub fn by_the_river(flood: Grade, patience: Patience = 45_000, id: Int = 1) -> A
 }
 
 pub fn flood_service(service: Service) -> Services { healthy.replacing(:flood, service) }
+
+pub fn flood_taking(delay: Delay) -> Services { flood_service(Service { delay }) }
+
+pub fn all_taking(delay: Delay) -> Services { per_lookup(_ => Service { delay }) }
+
+pub const flood_down = flood_service(Service { delay: 500, is_down: true })
 
 pub fn finish(edit case: Case, services: Services, policy: Policy = Policy {}) {
   while case.is_open() { case.advance(services, policy) }

@@ -1,8 +1,8 @@
 // Puts a decision into words: what prompted it, and how the kinds of move compared.
 import ./figures { lookup_list, money }
 import ../rules/case { Case, Decision }
+import ../rules/moves { Move }
 import ../rules/offer { is_narrow, offer }
-import ../rules/planner { Move }
 import ../rules/relevance { Position }
 
 // What had just happened when the console made this decision.
