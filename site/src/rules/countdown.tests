@@ -1,5 +1,5 @@
 import ./helpers { all_taking, knowing, situation }
-import ./policy { LongestWait }
+import ./policy { LongestWait, Policy }
 import ./services { Service, Services }
 
 // Nobody leaves in the first three seconds.
