@@ -1,5 +1,5 @@
 // One applicant's way through the console. The three rules are claims on `Case`, so they hold for
-// every case that the page can show.
+// every case that the page can show. Its parts have the specs that the claims use, and more proofs.
 import ./applicants { Applicant }
 import ./knowledge { Knowledge, Span }
 import ./lookups { Dollars, Lookup, Risk, per_lookup }
@@ -11,7 +11,7 @@ import ./relevance { Position, can_affect_outcome }
 import ./services { Millis, Reply, Request, Services, luck_of, tick }
 import ./situation { Situation, is_able }
 
-part blindness
+part case_specs, case_wait_specs, blindness
 
 // Between answers, the console looks again this often, in case the services have changed.
 const review_interval: Millis = 500
@@ -67,145 +67,15 @@ pub type Case {
   claim (@stage == :left) == (@waited > @applicant.patience)
   claim every pub method { @follows_from(old self) }
 
-spec fn span_from(applicant: Applicant, calls: [Call], lookup: Lookup) -> Span {
-  answer = applicant.truth.get(lookup)
-  if any call in calls { call.lookup == lookup and call.reply == :answered } {
-    Span { best: answer, worst: answer }
-  } else {
-    applicant.form.knowledge().spans.get(lookup)
-  }
-}
-
-// The record only grows. Earlier decisions and calls stay as they were, except that a call that was
-// under way may have got further.
-pub spec fn Case.follows_from(self, earlier: Case) -> Bool {
-  @applicant == earlier.applicant
-    and @decisions.size >= earlier.decisions.size
-    and @calls.size >= earlier.calls.size
-    and (every i, decision in earlier.decisions { identical(@decisions[i], decision) })
-    and (every i, call in earlier.calls { is_same_call(call, @calls[i]) })
-}
-
-spec fn is_same_call(before: Call, after: Call) -> Bool {
-  after.lookup == before.lookup
-    and after.bought_in == before.bought_in
-    and after.started == before.started
-    and (before.reply == :pending or identical(after, before))
-}
-
-spec fn is_true_of(known: Knowledge, applicant: Applicant) -> Bool {
-  known.value == applicant.form.value and known.allows(applicant.truth)
-}
-
-// A call that's under way gets its reply from its service, and from nowhere else.
-spec fn is_a_tick_later(before: Call, after: Call, services: Services) -> Bool {
-  if before.reply != :pending { return identical(after, before) }
-  var request = before.request
-  reply = request.advance(services.get(before.lookup))
-  identical(after.request, request)
-    and after.reply == reply
-    and after.lasted == before.lasted + tick
-}
-
-// Whether a position is how things really stand, and not stale knowledge or settings. `earlier` has
-// the calls that were made before it.
-spec fn Case.stands_at(
-  self,
-  position: Position,
-  earlier: [Call],
-  services: Services,
-  policy: Policy,
-) -> Bool {
-  position.known == @known and position.tolerance == policy.tolerance and every lookup: Lookup {
-    progress = progress_of(earlier, lookup)
-    is_known = @known.spans.get(lookup).is_known()
-    position.can_answer.get(lookup)
-      == is_able(services.get(lookup), progress, is_known, @waited, policy)
-  }
-}
-
-spec fn progress_of(calls: [Call], lookup: Lookup) -> F64? {
-  calls.first_where(call => call.lookup == lookup and call.reply == :pending)?.request.progress
-}
-
-// By the latest decision, an answer that matters is on its way. With a longest wait, it only
-// matters while it can still come by then.
-spec fn Case.has_reason_to_wait(self) -> Bool {
-  @decisions.last() is some(latest) and any call in @calls {
-    call.reply == :pending and can_affect_outcome(latest.position, call.lookup)
-  }
-}
-
-// Nobody is still waiting once they've waited the longest wait.
-pub spec fn Case.keeps_promise_of(self, policy: Policy) -> Bool {
-  if @stage == :open and policy.longest_wait is some(seconds) {
-    @waited < seconds * 1_000
-  } else {
-    true
-  }
-}
-
-// No fee goes on a call that couldn't end by the longest wait, even at its quickest.
-spec fn could_come_in_time(call: Call, services: Services, policy: Policy) -> Bool {
-  some(seconds) = policy.longest_wait else return true
-  call.started + services.get(call.lookup).delay * 60 / 100 <= seconds * 1_000
-}
-
-// No fee goes on a call that's no use without a lookup that's being put off until too late.
-spec fn Case.has_use_for(self, call: Call, services: Services, policy: Policy) -> Bool {
-  asked = per_lookup(lookup => any it in @calls { it.lookup == lookup and it.reply == :pending })
-  is_of_use(call.lookup, asked, call.bought_in, services, call.started, policy)
-}
-
-// A decision is marked just when it's made at or past the longest wait, and then it only weighs
-// quoting and referring.
-spec fn is_timed_by(decision: Decision, policy: Policy) -> Bool {
-  decision.is_time_up == (policy.longest_wait is some(seconds) and decision.at >= seconds * 1_000)
-    and (not decision.is_time_up
-      or every choice in decision.choices { choice.move is :quote(_) | :refer })
-}
-
-// Past the given numbers of old ones, each call and decision is made now, on how things stand. A
-// call starts with no reply.
-spec fn Case.is_newly_judged(
-  self,
-  old_calls: Int,
-  old_decisions: Int,
-  services: Services,
-  policy: Policy,
-) -> Bool {
-  require 0 <= old_calls <= @calls.size, 0 <= old_decisions <= @decisions.size
-
-  earlier = @calls[..old_calls]
-  (every call in @calls[old_calls..] {
-    call.started == @waited
-      and call.reply == :pending
-      and @stands_at(call.bought_in, earlier, services, policy)
-  })
-    and (every decision in @decisions[old_decisions..] {
-      decision.at == @waited and @stands_at(decision.position, earlier, services, policy)
-    })
-}
-
-// Nobody is quoted further from their own full price than the tolerance allows.
-spec fn Case.is_fairly_priced(self, policy: Policy) -> Bool {
-  if @stage is :quoted(price) {
-    full_price(@applicant.form.value, @applicant.truth) is some(full)
-      and (price - full).abs() * 100 <= full * policy.tolerance
-  } else {
-    true
-  }
-}
-
 pub fn Case.new(applicant: Applicant, services: Services, policy: Policy) -> Case {
   claim result.applicant == applicant and result.waited == 0
   claim result.services == services and result.policy == policy
   claim result.is_newly_judged(0, 0, services, policy)
   claim result.is_fairly_priced(policy)
-  claim result.keeps_promise_of(policy)
+  claim result.keeps_longest_wait(policy)
   claim if result.is_open() { result.has_reason_to_wait() }
   claim every call in result.calls { could_come_in_time(call, services, policy) }
-  claim every call in result.calls { result.has_use_for(call, services, policy) }
+  claim every call in result.calls { result.needs_nothing_too_late(call, services, policy) }
   claim every decision in result.decisions { is_timed_by(decision, policy) }
 
   // An id would give away the applicant's answers, and how each of their calls is going to go.
@@ -278,9 +148,9 @@ pub fn Case.advance(edit self, services: Services, policy: Policy) {
 
   claim @is_newly_judged(old @calls.size, old @decisions.size, services, policy)
   claim if old @is_open() { @is_fairly_priced(policy) }
-  claim @keeps_promise_of(policy)
+  claim @keeps_longest_wait(policy)
   claim every call in @calls[old @calls.size..] { could_come_in_time(call, services, policy) }
-  claim every call in @calls[old @calls.size..] { @has_use_for(call, services, policy) }
+  claim every call in @calls[old @calls.size..] { @needs_nothing_too_late(call, services, policy) }
   claim every decision in @decisions[old @decisions.size..] { is_timed_by(decision, policy) }
   claim never uses applicants.applicant
   claim never uses luck_of except [buy]
@@ -332,11 +202,14 @@ pub fn Case.pending_call(self, lookup: Lookup) -> read Call? {
   @calls.first_where(call => call.lookup == lookup and call.reply == :pending)
 }
 
-fn Case.decide(edit self, has_news: Bool = false) {
+fn Case.decide(edit self, has_news: Bool) {
   proved require @is_open()
   claim @is_newly_judged(old @calls.size, old @decisions.size, @services, @policy)
   claim every call in @calls[old @calls.size..] { could_come_in_time(call, @services, @policy) }
-  claim every call in @calls[old @calls.size..] { @has_use_for(call, @services, @policy) }
+  claim every call in @calls[old @calls.size..] {
+    @needs_nothing_too_late(call, @services, @policy)
+  }
+
   claim if @is_open() { @has_reason_to_wait() }
 
   situation = @situation()

@@ -25,7 +25,7 @@ pub fn Entrant.new(
   policy: Policy,
 ) -> Entrant {
   claim result.id() == id and result.is_served_by(rivals)
-  claim result.rivals_keep_promise_of(policy)
+  claim result.rivals_keep_longest_wait(policy)
 
   console = simulation.find(id) else panic("a newcomer has a line")
   Entrant {
@@ -39,8 +39,8 @@ pub spec fn Entrant.is_served_by(self, rivals: [Rival]) -> Bool {
   @rivals.size == rivals.size and every i, rival in rivals { @rivals[i].rival == rival }
 }
 
-pub spec fn Entrant.rivals_keep_promise_of(self, policy: Policy) -> Bool {
-  every it in @rivals { it.case.keeps_promise_of(policy) }
+pub spec fn Entrant.rivals_keep_longest_wait(self, policy: Policy) -> Bool {
+  every it in @rivals { it.case.keeps_longest_wait(policy) }
 }
 
 pub fn Entrant.id(self) -> Int { @console.applicant.id }
@@ -59,7 +59,7 @@ pub fn Entrant.advance(edit self, simulation: Simulation, services: Services, po
   claim @id() == old @id() and @rivals.size == old @rivals.size
   claim every i, it in @rivals { it.rival == (old @rivals)[i].rival }
   claim if not old @console.is_open() { identical(@console, old @console) }
-  claim @rivals_keep_promise_of(policy)
+  claim @rivals_keep_longest_wait(policy)
 
   if @console.is_open() {
     latest = simulation.find(@id()) else panic("a record is kept for far longer than a tick")

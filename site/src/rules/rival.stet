@@ -48,7 +48,7 @@ pub fn RivalCase.new(
   policy: Policy,
 ) -> RivalCase {
   claim result.rival == rival and result.case.applicant == applicant and result.case.waited == 0
-  claim result.has_settings(services, policy) and result.case.keeps_promise_of(policy)
+  claim result.has_settings(services, policy) and result.case.keeps_longest_wait(policy)
 
   RivalCase { rival, case: Case(applicant, rival.services(services), rival.policy(policy)) }
 }
@@ -56,7 +56,7 @@ pub fn RivalCase.new(
 // Moves on by one tick, given the real services and the analyst's policy.
 pub fn RivalCase.advance(edit self, services: Services, policy: Policy) {
   claim @rival == old @rival and @case.applicant == old @case.applicant
-  claim @case.keeps_promise_of(policy)
+  claim @case.keeps_longest_wait(policy)
   claim if old @case.is_open() {
     @case.waited == old @case.waited + tick and @has_settings(services, policy)
   } else {

@@ -9,6 +9,8 @@ import ./services { Millis, Services, tick }
 import ./shadow { Shadow }
 import ./trend { Sample, Trend, cases_per_sample, sample_interval }
 
+part simulation_specs
+
 // The board always has this many lines, and adds more while all of them are busy.
 pub const line_count = 8
 pub const arrival_interval: Millis = 2_000
@@ -56,61 +58,6 @@ pub type Simulation {
   // The board keeps its eight lines.
   claim @lines.size >= min(@arrivals, 8)
 
-// The first applicant is due at 0.1 s, and another every two seconds.
-spec fn due_at(id: Int) -> Int { 100 + (id - 1) * 2_000 }
-
-spec fn keeps_up_with(shadow: Shadow, time: Int) -> Bool {
-  not shadow.is_open() or due_at(shadow.applicant.id) + shadow.waited >= time
-}
-
-// An open case has waited for at least as long as its applicant has been in, and so has its shadow.
-spec fn Line.keeps_up_with(self, time: Int) -> Bool {
-  not @case.is_open()
-    or (due_at(@case.applicant.id) + @case.waited >= time
-      and @shadow.applicant == @case.applicant
-      and keeps_up_with(@shadow, time))
-}
-
-spec fn books_keep_up_with(journal: Journal, time: Int) -> Bool {
-  every record in journal.records { keeps_up_with(record.yardstick.shadow, time) }
-}
-
-// For anyone who had been in for over 45 seconds, buying every lookup still costs what it did.
-spec fn Simulation.keeps_settled_costs_of(self, earlier: Simulation) -> Bool {
-  @journal.entries.size >= earlier.journal.entries.size
-    and every i, entry in earlier.journal.entries {
-      if earlier.now > due_at(entry.case.applicant.id) + 45_000 {
-        identical(@journal.yardstick_at(i), earlier.journal.yardstick_at(i))
-      }
-    }
-}
-
-// What was booked stays booked, and the cases since then are booked under this policy.
-spec fn Simulation.adds_to_books_of(self, earlier: Simulation, policy: Policy) -> Bool {
-  (before, after) = (earlier.journal.entries, @journal.entries)
-  after.size >= before.size and every i, entry in after {
-    if i < before.size { identical(entry, before[i]) } else { entry.policy == policy }
-  }
-}
-
-// Booking more cases leaves the yardsticks of earlier ones alone.
-spec fn Simulation.keeps_yardsticks_of(self, earlier: Simulation) -> Bool {
-  @journal.entries.size >= earlier.journal.entries.size
-    and every i in 0..earlier.journal.entries.size {
-      identical(@journal.yardstick_at(i), earlier.journal.yardstick_at(i))
-    }
-}
-
-spec fn keep_promise_of(lines: [Line], policy: Policy) -> Bool {
-  every line in lines { line.case.keeps_promise_of(policy) }
-}
-
-// Whether this case is on a line or in the books, with all of its calls and decisions so far.
-spec fn Simulation.carries_on(self, case: Case) -> Bool {
-  (any line in @lines { line.case.follows_from(case) })
-    or (any entry in @journal.entries { entry.case.follows_from(case) })
-}
-
 pub fn Simulation.new() -> Simulation { Simulation {} }
 
 pub fn Simulation.run(edit self, time: Millis, services: Services, policy: Policy) {
@@ -120,7 +67,7 @@ pub fn Simulation.run(edit self, time: Millis, services: Services, policy: Polic
 
   // After any tick, no case that has waited the longest wait is still open. So by the clock too,
   // nobody who has been in for that long is still without an answer.
-  claim if time >= tick { keep_promise_of(@lines, policy) }
+  claim if time >= tick { all_lines_keep_longest_wait(@lines, policy) }
   claim every line in @lines {
     if time >= tick and line.case.is_open() and policy.longest_wait is some(seconds) {
       @now < due_at(line.case.applicant.id) + seconds * 1_000
@@ -146,7 +93,7 @@ pub fn Simulation.run(edit self, time: Millis, services: Services, policy: Polic
     invariant every earlier in old @lines { @carries_on(earlier.case) }
     invariant @adds_to_books_of(old self, policy)
     invariant @now >= old @now and @keeps_settled_costs_of(old self)
-    invariant ticks == 0 or keep_promise_of(@lines, policy)
+    invariant ticks == 0 or all_lines_keep_longest_wait(@lines, policy)
 
     @journal.advance(services)
     for line in 0..@lines.size {
@@ -155,7 +102,7 @@ pub fn Simulation.run(edit self, time: Millis, services: Services, policy: Polic
       invariant @now >= old @now and @keeps_settled_costs_of(old self)
       invariant every served in @lines[..line] { served.keeps_up_with(@now + tick) }
       invariant books_keep_up_with(@journal, @now + tick)
-      invariant keep_promise_of(@lines[..line], policy)
+      invariant all_lines_keep_longest_wait(@lines[..line], policy)
 
       @serve(line, services, policy)
     }
@@ -180,7 +127,7 @@ pub fn Simulation.latest_case(self) -> read Case? {
 fn Simulation.serve(edit self, line: Int, services: Services, policy: Policy) {
   proved require books_keep_up_with(@journal, @now + tick)
   claim books_keep_up_with(@journal, @now + tick) and @lines[line].keeps_up_with(@now + tick)
-  claim @lines[line].case.keeps_promise_of(policy)
+  claim @lines[line].case.keeps_longest_wait(policy)
   claim @now == old @now and @lines.size == old @lines.size
   claim every i, other in old @lines { i == line or identical(@lines[i], other) }
   claim @adds_to_books_of(old self, policy) and @keeps_yardsticks_of(old self)
@@ -200,7 +147,10 @@ fn Simulation.move_clock(edit self, services: Services, policy: Policy) {
   proved require every line in @lines { line.keeps_up_with(@now + tick) }
   proved require books_keep_up_with(@journal, @now + tick)
   claim @now == old @now + tick
-  claim if keep_promise_of(old @lines, policy) { keep_promise_of(@lines, policy) }
+  claim if all_lines_keep_longest_wait(old @lines, policy) {
+    all_lines_keep_longest_wait(@lines, policy)
+  }
+
   claim @adds_to_books_of(old self, policy) and @keeps_yardsticks_of(old self)
   claim every earlier: Case {
     if (old self).carries_on(earlier) { @carries_on(earlier) }
@@ -241,7 +191,9 @@ fn line_to_reuse(lines: [Line]) -> Int? {
 fn Simulation.close_spare_lines(edit self) {
   claim @now == old @now and identical(@journal, old @journal)
   claim every policy: Policy {
-    if keep_promise_of(old @lines, policy) { keep_promise_of(@lines, policy) }
+    if all_lines_keep_longest_wait(old @lines, policy) {
+      all_lines_keep_longest_wait(@lines, policy)
+    }
   }
 
   claim every earlier: Case {

@@ -128,7 +128,7 @@ pub fn Trial.follow(edit self, simulation: Simulation, services: Services, polic
   claim if @waiting.first() is some(entrant) { not entrant.is_finished() }
 
   // No rival's case that has waited the longest wait is still open.
-  claim every entrant in @waiting { entrant.rivals_keep_promise_of(policy) }
+  claim every entrant in @waiting { entrant.rivals_keep_longest_wait(policy) }
 
   // The rivals and "buying every lookup" live through the analyst's settings.
   claim before RivalCase.new(_, _, its_services, its_policy) {
