@@ -2,14 +2,14 @@
 // from this.
 import ./lookups { Lookup, has_no_repeats }
 import ./relevance { Position, can_affect_outcome }
-import ./situation { Situation }
+import ./situation { Situation, is_position_in }
 
 pub type Assessment {
   pub readonly situation: Situation,
   pub readonly position: Position,
   pub readonly useful: List<Lookup>,
 }
-  claim @position == @situation.position()
+  claim is_position_in(@position, @situation)
   // This ties the lookups that are weighed to rule 2.
   claim every lookup: Lookup { @useful.has(lookup) == can_affect_outcome(@position, lookup) }
   claim has_no_repeats(@useful)

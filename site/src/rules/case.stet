@@ -1,9 +1,10 @@
 // One applicant's way through the console. The three rules are claims on `Case`, so they hold for
 // every case that the page can show. Its parts have the specs that the claims use, and more proofs.
 import ./applicants { Applicant }
+import ./assessment { Assessment }
 import ./knowledge { Knowledge, Span }
 import ./lookups { Dollars, Lookup, Risk, per_lookup }
-import ./moves { is_allowed, is_of_use }
+import ./moves { Move, is_allowed, is_of_use }
 import ./planner { Choice, ranked_choices }
 import ./policy { Policy }
 import ./rating { full_price, is_eligible }
@@ -165,9 +166,7 @@ pub fn Case.advance(edit self, services: Services, policy: Policy) {
   }
 
   has_news = @hear_replies(services)
-  if has_news or @waited % review_interval == 0 or policy.is_time_up(@waited) {
-    @decide(has_news: has_news)
-  }
+  if has_news or @waited % review_interval == 0 or policy.is_time_up(@waited) { @decide(has_news) }
 }
 
 // Returns whether any call ended.
@@ -202,6 +201,7 @@ pub fn Case.pending_call(self, lookup: Lookup) -> read Call? {
   @calls.first_where(call => call.lookup == lookup and call.reply == :pending)
 }
 
+// Makes the cheapest move that's allowed, and records it.
 fn Case.decide(edit self, has_news: Bool) {
   proved require @is_open()
   claim @is_newly_judged(old @calls.size, old @decisions.size, @services, @policy)
@@ -212,38 +212,16 @@ fn Case.decide(edit self, has_news: Bool) {
 
   claim if @is_open() { @has_reason_to_wait() }
 
-  situation = @situation()
-  (position, choices) = (situation.position(), ranked_choices(situation))
+  assessment = Assessment(@situation())
+  (position, choices) = (assessment.position, ranked_choices(assessment))
   move = choices[0].move
-  prove is_allowed(move, situation)
-  prove @stands_at(position, @calls, @services, @policy)
+  proof @grounds_for(move, assessment)
+
   match move {
-    :ask(lookups) => {
-      spec earlier = @calls
-      @calls.append(buy(lookups, position, @waited, @applicant.id, @calls))
-
-      // The calls now under way are those that were, and those just bought.
-      prove identical(@calls[..earlier.size], earlier)
-      prove @calls[earlier.size].reply == :pending and @calls[earlier.size].lookup == lookups[0]
-      prove every i, lookup in lookups {
-        @calls[earlier.size + i].lookup == lookup and @calls[earlier.size + i].reply == :pending
-      }
-
-      prove every lookup: Lookup {
-        (any it in @calls { it.lookup == lookup and it.reply == :pending })
-          == (situation.progress.get(lookup) is not none or lookups.has(lookup))
-      }
-    }
-
-    :wait(lookups) => {
-      prove can_affect_outcome(position, lookups[0]) and @pending_call(lookups[0]) is not none
-      prove any call in @calls { call.reply == :pending and call.lookup == lookups[0] }
-
+    :ask(lookups) => buy(edit @calls, lookups, position, @waited, @applicant.id)
+    :wait(_) => {
       // Waiting some more isn't worth a line in the record, unless the grounds for it have changed.
-      if not has_news and @decisions.last()?.position == position {
-        prove @decisions.last() is some(latest) and identical(latest.position, position)
-        return
-      }
+      if not has_news and @decisions.last()?.position == position { return }
     }
     :quote(price) => @stage = :quoted(price)
     :refer => @stage = :referred
@@ -257,9 +235,15 @@ fn Case.decide(edit self, has_news: Bool) {
   })
 }
 
-fn buy(lookups: [Lookup], position: Position, now: Millis, id: Int, earlier: [Call]) -> List<Call> {
-  lookups.map(lookup => {
-    attempt = earlier.count(call => call.lookup == lookup)
+// Adds a call for each of these lookups.
+fn buy(edit calls: List<Call>, lookups: [Lookup], position: Position, now: Millis, id: Int) {
+  claim every lookup: Lookup {
+    is_under_way(calls, lookup) == (is_under_way(old calls, lookup) or lookups.has(lookup))
+  }
+
+  spec earlier = calls
+  bought = lookups.map(lookup => {
+    attempt = calls.count(call => call.lookup == lookup)
     Call {
       lookup,
       bought_in: position,
@@ -267,4 +251,10 @@ fn buy(lookups: [Lookup], position: Position, now: Millis, id: Int, earlier: [Ca
       request: Request(luck_of(id, lookup, attempt)),
     }
   })
+
+  calls.append(bought)
+  prove identical(calls[..earlier.size], earlier)
+  prove every i, lookup in lookups {
+    calls[earlier.size + i].lookup == lookup and calls[earlier.size + i].reply == :pending
+  }
 }

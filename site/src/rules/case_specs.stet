@@ -95,3 +95,22 @@ spec fn Case.stands_at(
 spec fn progress_of(calls: [Call], lookup: Lookup) -> F64? {
   calls.first_where(call => call.lookup == lookup and call.reply == :pending)?.request.progress
 }
+
+spec fn is_under_way(calls: [Call], lookup: Lookup) -> Bool {
+  any call in calls { call.lookup == lookup and call.reply == :pending }
+}
+
+// Restates what an allowed move means, in terms of the case's own calls.
+proof fn Case.grounds_for(self, move: Move, assessment: Assessment) {
+  require identical(assessment.situation, @situation()), is_allowed(move, assessment)
+  claim @stands_at(assessment.position, @calls, @services, @policy)
+  claim every lookup: Lookup {
+    assessment.situation.is_asked(lookup) == is_under_way(@calls, lookup)
+  }
+
+  claim if move is :ask(lookups) | :wait(lookups) {
+    not lookups.is_empty() and can_affect_outcome(assessment.position, lookups[0])
+  }
+
+  claim if move is :wait(lookups) { is_under_way(@calls, lookups[0]) }
+}

@@ -34,6 +34,6 @@ spec fn could_come_in_time(call: Call, services: Services, policy: Policy) -> Bo
 
 // No fee goes on a call that's no use without a lookup that's being put off until too late.
 spec fn Case.needs_nothing_too_late(self, call: Call, services: Services, policy: Policy) -> Bool {
-  asked = per_lookup(lookup => any it in @calls { it.lookup == lookup and it.reply == :pending })
+  asked = per_lookup(lookup => is_under_way(@calls, lookup))
   is_of_use(call.lookup, asked, call.bought_in, services, call.started, policy)
 }

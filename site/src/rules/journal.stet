@@ -13,7 +13,7 @@ pub data Record { case: Case, tally: Tally, yardstick: Yardstick }
 pub type Journal {
   pub readonly records: List<Record> = [],
   pub readonly totals: Tally = Tally {},
-  pub readonly yardstick: Tally = Tally {},
+  pub readonly yardstick_totals: Tally = Tally {},
 
   // Every case that was ever booked, and the records that have gone. Only claims can read these, so
   // they take no memory.
@@ -30,9 +30,10 @@ pub type Journal {
   claim every i, record in @records { record.is_of(@entries[@entries.size - @records.size + i]) }
   // The console and "buying every lookup" are averaged over the same number of applicants.
   claim @totals.quoted + @totals.referred + @totals.left == @entries.size
-  claim @yardstick.quoted + @yardstick.referred + @yardstick.left == @entries.size
+  claim @yardstick_totals.quoted + @yardstick_totals.referred + @yardstick_totals.left
+    == @entries.size
   // "Buying every lookup" is the total for just those cases, with every correction so far.
-  claim dollars(@yardstick) == yardstick_dollars(@dropped) + yardstick_dollars(@records)
+  claim dollars(@yardstick_totals) == yardstick_dollars(@dropped) + yardstick_dollars(@records)
 
 spec fn Record.is_of(self, entry: Entry) -> Bool {
   identical(@case, entry.case)
@@ -73,7 +74,7 @@ pub fn Journal.book(edit self, case: Case, shadow: Shadow, services: Services, p
 
   @entries = proof_only(@entries + [Entry { case, policy }])
   @totals.add(record.tally)
-  @yardstick.add(record.yardstick.tally)
+  @yardstick_totals.add(record.yardstick.tally)
   @records.push(record)
   if @records.size > records_kept {
     @dropped = proof_only(@dropped + [@records[0]])
@@ -91,12 +92,14 @@ pub fn Journal.advance(edit self, services: Services) {
   }
 
   for edit record in @records {
-    invariant dollars(@yardstick) == yardstick_dollars(@dropped) + yardstick_dollars(@records)
-    invariant @yardstick.quoted + @yardstick.referred + @yardstick.left == @entries.size
+    invariant dollars(@yardstick_totals)
+      == yardstick_dollars(@dropped) + yardstick_dollars(@records)
+    invariant @yardstick_totals.quoted + @yardstick_totals.referred + @yardstick_totals.left
+      == @entries.size
 
     if not record.yardstick.shadow.is_open() { continue }
-    @yardstick.subtract(record.yardstick.tally)
+    @yardstick_totals.subtract(record.yardstick.tally)
     record.yardstick.advance(services)
-    @yardstick.add(record.yardstick.tally)
+    @yardstick_totals.add(record.yardstick.tally)
   }
 }

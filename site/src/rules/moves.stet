@@ -14,7 +14,7 @@ pub type Move = ask(List<Lookup>) | wait(List<Lookup>) | quote(Dollars) | refer
 // Those that end the case come first.
 pub fn allowed_moves(assessment: Assessment) -> List<Move> {
   spec situation = assessment.situation
-  claim every move in result { is_allowed(move, situation) }
+  claim every move in result { is_allowed(move, assessment) }
   claim if assessment.useful.is_empty() {
     every move in result { move is :quote(_) | :refer }
   }
@@ -30,9 +30,9 @@ pub fn allowed_moves(assessment: Assessment) -> List<Move> {
     }
   }
 
-  position = assessment.position
+  Situation { known, policy, .. } = assessment.situation
   var moves = List<Move>()
-  if offer(position.known, position.tolerance) is some(price) { moves.push(:quote(price)) }
+  if offer(known, policy.tolerance) is some(price) { moves.push(:quote(price)) }
   moves.push(:refer)
   asked = assessment.asked()
   if not asked.is_empty() { moves.push(:wait(asked)) }
@@ -48,7 +48,7 @@ pub fn allowed_moves(assessment: Assessment) -> List<Move> {
 
 fn batches_to_buy(assessment: Assessment) -> List<List<Lookup>> {
   spec situation = assessment.situation
-  claim every batch in result { may_buy(batch, situation) }
+  claim every batch in result { may_buy(batch, assessment) }
   claim if assessment.useful.is_empty() { result.is_empty() }
 
   // Buying them all puts nothing off.
@@ -69,7 +69,7 @@ fn batches_to_buy(assessment: Assessment) -> List<List<Lookup>> {
     }
 
     if batch.all(lookup => still_matters(lookup, batch, assessment)) {
-      prove may_buy(batch, situation)
+      prove may_buy(batch, assessment)
       batches.push(batch)
     }
   }
@@ -80,12 +80,12 @@ fn batches_to_buy(assessment: Assessment) -> List<List<Lookup>> {
 // Whether a lookup still matters without those that its batch would put off until too late.
 fn still_matters(lookup: Lookup, batch: [Lookup], assessment: Assessment) -> Bool {
   proved require assessment.useful.has(lookup)
-  claim result == is_of_use_in(batch, lookup, assessment.situation)
-  claim if every other in assessment.useful {
+  claim result == is_of_use_in(batch, lookup, assessment)
+  spec puts_nothing_off = every other in assessment.useful {
     assessment.situation.is_asked(other) or batch.has(other)
-  } {
-    result
   }
+
+  claim if puts_nothing_off { result }
 
   Assessment { situation, position, useful } = assessment
   answered = situation.waited + situation.services.get(lookup).fastest()
@@ -100,29 +100,30 @@ fn still_matters(lookup: Lookup, batch: [Lookup], assessment: Assessment) -> Boo
 }
 
 // The specs below say what's allowed, independently of the code above.
-pub spec fn is_allowed(move: Move, situation: Situation) -> Bool {
+pub spec fn is_allowed(move: Move, assessment: Assessment) -> Bool {
+  Assessment { situation, position, .. } = assessment
   match move {
-    :ask(lookups) => may_buy(lookups, situation)
+    :ask(lookups) => may_buy(lookups, assessment)
     :quote(price) => offer(situation.known, situation.policy.tolerance) == price
     :wait(lookups) => not lookups.is_empty() and every lookup in lookups {
-      can_affect_outcome(situation.position(), lookup) and situation.is_asked(lookup)
+      can_affect_outcome(position, lookup) and situation.is_asked(lookup)
     }
     :refer => true
   }
 }
 
-spec fn may_buy(batch: [Lookup], situation: Situation) -> Bool {
+spec fn may_buy(batch: [Lookup], assessment: Assessment) -> Bool {
   not batch.is_empty() and has_no_repeats(batch) and every lookup in batch {
-    can_affect_outcome(situation.position(), lookup)
-      and not situation.is_asked(lookup)
-      and is_of_use_in(batch, lookup, situation)
+    can_affect_outcome(assessment.position, lookup)
+      and not assessment.situation.is_asked(lookup)
+      and is_of_use_in(batch, lookup, assessment)
   }
 }
 
-spec fn is_of_use_in(batch: [Lookup], lookup: Lookup, situation: Situation) -> Bool {
-  Situation { services, waited, policy, .. } = situation
+spec fn is_of_use_in(batch: [Lookup], lookup: Lookup, assessment: Assessment) -> Bool {
+  Assessment { situation, position, .. } = assessment
   asked = per_lookup(other => situation.is_asked(other) or batch.has(other))
-  is_of_use(lookup, asked, situation.position(), services, waited, policy)
+  is_of_use(lookup, asked, position, situation.services, situation.waited, situation.policy)
 }
 
 // Whether buying this lookup is of any use, when only the lookups that are `asked` are under way or

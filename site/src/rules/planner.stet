@@ -13,8 +13,9 @@ import ./situation { Situation }
 pub data Choice { move: Move, expected_cost: F64 }
 
 // The cheapest comes first, and a move that ends the case wins a tie.
-pub fn ranked_choices(situation: Situation) -> List<Choice> {
-  claim every choice in result { is_allowed(choice.move, situation) }
+pub fn ranked_choices(assessment: Assessment) -> List<Choice> {
+  spec situation = assessment.situation
+  claim every choice in result { is_allowed(choice.move, assessment) }
   claim not result.is_empty()
 
   // Once the time is up, neither asking nor waiting is weighed.
@@ -29,15 +30,15 @@ pub fn ranked_choices(situation: Situation) -> List<Choice> {
   }
 
   claim every lookup: Lookup {
-    if can_affect_outcome(situation.position(), lookup) and not situation.is_asked(lookup) {
+    if can_affect_outcome(assessment.position, lookup) and not situation.is_asked(lookup) {
       any choice in result { choice.move is :ask(lookups) and lookups.has(lookup) }
     }
   }
 
-  assessment = Assessment(situation)
   outlook = Outlook(assessment)
   moves = allowed_moves(assessment)
-  var choices = moves.map(move => Choice { move, expected_cost: cost_of(move, situation, outlook) })
+  var choices =
+    moves.map(move => Choice { move, expected_cost: cost_of(move, assessment.situation, outlook) })
   prove every lookup in assessment.useful {
     situation.is_asked(lookup)
       or any choice in choices { choice.move is :ask(lookups) and lookups.has(lookup) }

@@ -1,7 +1,9 @@
 import ./helpers { flood_taking, knowing, situation }
 import ./policy { Policy }
 
-fn weighed(situation: Situation) -> List<Move> { ranked_choices(situation).map(it => it.move) }
+fn weighed(situation: Situation) -> List<Move> {
+  ranked_choices(Assessment(situation)).map(it => it.move)
+}
 
 fn best(situation: Situation) -> Move { weighed(situation)[0] }
 

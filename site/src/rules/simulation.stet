@@ -1,5 +1,5 @@
 // The stream of applicants, the lines that they're served on, and the books so far.
-import ./applicants { applicant }
+import ./applicants { Applicant, applicant }
 import ./books { Tally }
 import ./case { Case }
 import ./journal { Journal }
@@ -11,8 +11,8 @@ import ./trend { Sample, Trend, cases_per_sample, sample_interval }
 
 part simulation_specs
 
-// The board always has this many lines, and adds more while all of them are busy.
-pub const line_count = 8
+// The board has more lines than this only if it ran out of free ones.
+pub const least_lines = 8
 pub const arrival_interval: Millis = 2_000
 
 // How long it takes to read how a case ended.
@@ -21,6 +21,10 @@ pub const reading_time: Millis = 5_000
 // A finished case stays on its line until that's needed, so that there's time to read it. Its
 // shadow goes on in the journal.
 pub data Line { case: Case, shadow: Shadow, arrived: Millis }
+
+fn Line.new(newcomer: Applicant, now: Millis, services: Services, policy: Policy) -> Line {
+  Line { case: Case(newcomer, services, policy), shadow: Shadow(newcomer, services), arrived: now }
+}
 
 fn Line.ended(self) -> Millis { @arrived + @case.waited }
 
@@ -108,7 +112,7 @@ pub fn Simulation.run(edit self, time: Millis, services: Services, policy: Polic
     }
 
     @trend.note(@now, per_lookup(lookup => services.get(lookup).health()))
-    @move_clock(services, policy)
+    @move_clock_and_admit(services, policy)
     @close_spare_lines()
     if @now % sample_interval == 0 { @trend.add(@sample()) }
   }
@@ -139,11 +143,12 @@ fn Simulation.serve(edit self, line: Int, services: Services, policy: Policy) {
   if not served.case.is_open() { return }
   served.case.advance(services, policy)
   served.shadow.advance(services)
-  if not served.case.is_open() { @journal.book(served.case, served.shadow, services, policy) }
+  book_if_finished(edit @journal, served, services, policy)
 }
 
-// Moves on by a tick, and admits whoever is then due, however many cases are open.
-fn Simulation.move_clock(edit self, services: Services, policy: Policy) {
+// These are one step, since whoever is due by the clock has always arrived, however many cases are
+// open.
+fn Simulation.move_clock_and_admit(edit self, services: Services, policy: Policy) {
   proved require every line in @lines { line.keeps_up_with(@now + tick) }
   proved require books_keep_up_with(@journal, @now + tick)
   claim @now == old @now + tick
@@ -164,15 +169,16 @@ fn Simulation.move_clock(edit self, services: Services, policy: Policy) {
   @now += tick
   if @now <= @arrivals * arrival_interval { return }
   @arrivals += 1
-  newcomer = applicant(@arrivals)
-  taken = Line {
-    case: Case(newcomer, services, policy),
-    shadow: Shadow(newcomer, services),
-    arrived: @now,
-  }
+  newcomer = Line(applicant(@arrivals), @now, services, policy)
+  book_if_finished(edit @journal, newcomer, services, policy)
+  if line_to_reuse(@lines) is some(line) { @lines[line] = newcomer } else { @lines.push(newcomer) }
+}
 
-  if not taken.case.is_open() { @journal.book(taken.case, taken.shadow, services, policy) }
-  if line_to_reuse(@lines) is some(line) { @lines[line] = taken } else { @lines.push(taken) }
+// A case can finish at any tick, including the one at which it opens.
+fn book_if_finished(edit journal: Journal, line: Line, services: Services, policy: Policy) {
+  proved require line.shadow.applicant == line.case.applicant
+
+  if not line.case.is_open() { journal.book(line.case, line.shadow, services, policy) }
 }
 
 // The line whose case finished longest ago, unless one of the usual lines is still unused.
@@ -180,7 +186,7 @@ fn line_to_reuse(lines: [Line]) -> Int? {
   // Nobody loses their line while their case is open.
   claim if result is some(line) { not lines[line].case.is_open() }
 
-  if lines.size < line_count { return none }
+  if lines.size < least_lines { return none }
   List
     .filled_by(lines.size, line => line)
     .filter(line => not lines[line].case.is_open())
@@ -206,15 +212,15 @@ fn Simulation.close_spare_lines(edit self) {
   }
 
   for line in reverse 0..@lines.size {
-    if @lines.size > line_count and @lines[line].is_read(@now) { _ = @lines.remove(line) }
+    if @lines.size > least_lines and @lines[line].is_read(@now) { _ = @lines.remove(line) }
   }
 }
 
 fn Simulation.sample(self) -> Sample {
-  var sample = Sample { at: @now, recent: Tally {}, yardstick: Tally {} }
+  var sample = Sample { at: @now, recent: Tally {}, yardstick_tally: Tally {} }
   for record in @journal.records[max(0, @journal.records.size - cases_per_sample)..] {
     sample.recent.add(record.tally)
-    sample.yardstick.add(record.yardstick.tally)
+    sample.yardstick_tally.add(record.yardstick.tally)
   }
 
   sample

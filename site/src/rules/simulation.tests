@@ -29,7 +29,7 @@ test "everyone who arrives is booked once, or is still on a line" (
   booked = simulation.journal.records.map(record => record.case.applicant.id)
   expect (open + booked).sorted() == List.filled_by(simulation.arrivals, i => i + 1)
   expect simulation.journal.totals.applicants() == booked.size
-  expect simulation.journal.yardstick.applicants() == booked.size
+  expect simulation.journal.yardstick_totals.applicants() == booked.size
   expect simulation.journal.totals.cost()
     == simulation.journal.records.sum(record => record.tally.cost())
 }
@@ -100,7 +100,7 @@ test "no record is dropped while buying every lookup is still waiting for that a
 test "the console costs less than buying everything, whether services are quick or slow" {
   delay = each(1_000, 6_000, 20_000)
   simulation = after(300_000, services: per_lookup(_ => Service { delay }))
-  expect simulation.journal.totals.cost() * 100 < simulation.journal.yardstick.cost() * 80
+  expect simulation.journal.totals.cost() * 100 < simulation.journal.yardstick_totals.cost() * 80
 }
 
 test "a sample covers the latest twenty cases" {
@@ -109,7 +109,7 @@ test "a sample covers the latest twenty cases" {
   sample = simulation.trend.samples.last() else panic("there are samples")
   expect sample.at == 100_000 and sample.recent.applicants() == 20
   expect sample.recent.cost() == latest.sum(record => record.tally.cost())
-  expect sample.yardstick.cost() == latest.sum(record => record.yardstick.tally.cost())
+  expect sample.yardstick_tally.cost() == latest.sum(record => record.yardstick.tally.cost())
 }
 
 fn plain_total(simulation: Simulation, latest: Int, history: [Settings]) -> Tally {
@@ -135,7 +135,7 @@ test "buying every lookup matches a plain model, in the total and the chart, wha
       simulation.run(tick, settings.services, settings.policy)
       history.push(settings)
       if ticks % 10 == 0 {
-        expect simulation.journal.yardstick == plain_total(simulation, 200, history)
+        expect simulation.journal.yardstick_totals == plain_total(simulation, 200, history)
       }
 
       if simulation.now % 2_000 == 0 { drawn.push(plain_total(simulation, 20, history)) }
@@ -143,7 +143,7 @@ test "buying every lookup matches a plain model, in the total and the chart, wha
   }
 
   // Each point is still what was right when it was drawn.
-  expect simulation.trend.samples.map(sample => sample.yardstick) == drawn
+  expect simulation.trend.samples.map(sample => sample.yardstick_tally) == drawn
 }
 
 test "the strips give each service's health at every tick, however briefly it lasted" (

@@ -18,12 +18,7 @@ pub data Situation {
 pub fn Situation.is_asked(self, lookup: Lookup) -> Bool { @progress.get(lookup) is not none }
 
 pub fn Situation.position(self) -> Position {
-  claim result.known == @known and result.tolerance == @policy.tolerance
-  claim every lookup: Lookup {
-    is_known = @known.spans.get(lookup).is_known()
-    result.can_answer.get(lookup)
-      == is_able(@services.get(lookup), @progress.get(lookup), is_known, @waited, @policy)
-  }
+  claim is_position_in(result, self)
 
   // However slow it is, a service that's up is never written off in a case's first 27 seconds,
   // unless the longest wait is less than 18 seconds away.
@@ -57,6 +52,16 @@ fn Situation.least_wait(self, lookup: Lookup) -> Millis {
     service.fastest_from(progress)
   } else {
     service.fastest()
+  }
+}
+
+// Whether a position has this situation's knowledge and tolerance, and the services that are able.
+pub spec fn is_position_in(position: Position, situation: Situation) -> Bool {
+  Situation { known, waited, progress, services, policy } = situation
+  position.known == known and position.tolerance == policy.tolerance and every lookup: Lookup {
+    is_known = known.spans.get(lookup).is_known()
+    position.can_answer.get(lookup)
+      == is_able(services.get(lookup), progress.get(lookup), is_known, waited, policy)
   }
 }
 

@@ -9,7 +9,7 @@ pub const time_kept: Millis = 300_000
 // A sample's tallies cover this many of the latest cases, which smooths out single unlucky ones.
 pub const cases_per_sample = 20
 
-pub data Sample { at: Millis, recent: Tally, yardstick: Tally }
+pub data Sample { at: Millis, recent: Tally, yardstick_tally: Tally }
 
 // The services' health from this time until the next turn. Trouble can come and go between samples.
 pub data Turn { at: Millis, health: PerLookup<Health> }
@@ -33,7 +33,8 @@ pub fn Trend.start(self) -> Millis { max(0, (@samples.last()?.at else 0) - time_
 
 // The top of the chart, which is a multiple of $20 so that its middle is a round number too.
 pub fn Trend.ceiling(self) -> Int {
-  highest = @samples.map(it => max(it.recent.average_cost(), it.yardstick.average_cost())).max()
+  highest =
+    @samples.map(it => max(it.recent.average_cost(), it.yardstick_tally.average_cost())).max()
   max(60, ((highest else 0.0) / 20.0).ceil().to_int_clamped(0, 1_000) * 20)
 }
 

@@ -4,7 +4,7 @@ fn sample(at: Millis, cost: Int = 0, yardstick: Int = 0) -> Sample {
   Sample {
     at,
     recent: Tally { quoted: 1, fees: cost },
-    yardstick: Tally { quoted: 1, fees: yardstick },
+    yardstick_tally: Tally { quoted: 1, fees: yardstick },
   }
 }
 

@@ -28,7 +28,7 @@ pub type Trial {
   // The rows. There's a standing for each rival.
   pub readonly console: Score = Score(),
   pub readonly standings: List<Standing>,
-  pub readonly yardstick: Score = Score(),
+  pub readonly yardstick_score: Score = Score(),
 
   // Each widest range that the console has had while it was serving an entrant.
   pub readonly console_tolerances: Set<Tolerance> = Set(),
@@ -42,9 +42,9 @@ pub type Trial {
     entrant.id() == @first + @history.size + i and entrant.is_served_by(@rivals)
   }
   // Every row has one mark for each of those applicants, and no other.
-  claim @console.marks.size == @history.size and @yardstick.marks.size == @history.size
+  claim @console.marks.size == @history.size and @yardstick_score.marks.size == @history.size
   claim every i, entrant in @history { is_mark_of(@console.marks[i], entrant.console, entrant) }
-  claim every i, entrant in @history { is_shadow_mark(@yardstick.marks[i], entrant) }
+  claim every i, entrant in @history { is_shadow_mark(@yardstick_score.marks[i], entrant) }
   claim @standings.size == @rivals.size
   claim every place, standing in @standings { standing.covers(@history, place) }
 
@@ -166,7 +166,7 @@ fn Trial.count_first(edit self) {
   console_tally = tally_of(entrant.console, costs)
   console_cost = console_tally.cost()
   @console.add(Mark { tally: console_tally, console_cost })
-  @yardstick.add(Mark { tally: entrant.shadow.tally(costs), console_cost })
+  @yardstick_score.add(Mark { tally: entrant.shadow.tally(costs), console_cost })
   for place, rival in entrant.rivals {
     tally = tally_of(rival.case, costs)
     edit standing = @standings[place]

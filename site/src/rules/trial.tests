@@ -28,7 +28,9 @@ fn Bench.run_to(edit self, time: Millis, services: Services = slow, policy: Poli
   }
 }
 
-fn Trial.scores(self) -> List<Score> { [@console] + @standings.map(it => it.score) + [@yardstick] }
+fn Trial.scores(self) -> List<Score> {
+  [@console] + @standings.map(it => it.score) + [@yardstick_score]
+}
 
 fn Trial.averages(self) -> List<Text> { @scores().map(it => it.totals.average_cost().to_fixed(2)) }
 

@@ -3,7 +3,7 @@ import ./lookup_mark { LookupMark }
 import ./range_bar { RangeBar }
 import ../rules/case { Case }
 import ../rules/lookups { Lookup }
-import ../rules/simulation { line_count }
+import ../rules/simulation { least_lines }
 import ../session
 import ../words/story { LookupState, headline, home_text, lookup_news }
 
@@ -14,7 +14,7 @@ pub view Board() {
       for line in session.simulation.lines key line.case.applicant.id {
         <li><Line case={line.case}/></li>
       }
-      for _ in session.simulation.lines.size..line_count {
+      for _ in session.simulation.lines.size..least_lines {
         <li class="vacant">"This line is free"</li>
       }
     </ol>

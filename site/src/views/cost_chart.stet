@@ -103,7 +103,9 @@ view Plot(trend: Trend) {
     for expense in Expense.all {
       <polygon class="expense-{expense.name}" points={layer_outline(trend, expense)}/>
     }
-    <polyline points={points(line_through(trend, sample => sample.yardstick.average_cost()))}/>
+    <polyline
+      points={points(line_through(trend, sample => sample.yardstick_tally.average_cost()))}
+    />
   </svg>
 }
 
@@ -160,7 +162,7 @@ view Readout(sample: Sample?) {
     <li>
       <span class="dashes"></span>
       "Buying every lookup"
-      <Amount cost={sample.map(it => it.yardstick.average_cost())}/>
+      <Amount cost={sample.map(it => it.yardstick_tally.average_cost())}/>
     </li>
   </ul>
 }

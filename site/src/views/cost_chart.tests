@@ -194,7 +194,7 @@ test "the keys reach every moment that the pointer does, and stop at each end" {
 }
 
 test "after five minutes, the chart scrolls" {
-  trend = Trend { samples: [Sample { at: 400_000, recent: Tally {}, yardstick: Tally {} }] }
+  trend = Trend { samples: [Sample { at: 400_000, recent: Tally {}, yardstick_tally: Tally {} }] }
   expect [100_000, 250_000, 400_000].map(time => x_of(trend, time)) == [0.0, 50.0, 100.0]
 
   // Trouble since the latest sample is still on its strip.

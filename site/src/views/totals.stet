@@ -10,7 +10,7 @@ pub view Totals() {
     <div class="overall">
       <dt>"Cost per applicant"</dt>
       <dd class="figure">{money_with_cents(@totals.average_cost())}</dd>
-      <dd class="detail">{comparison(@totals, session.simulation.journal.yardstick)}</dd>
+      <dd class="detail">{comparison(@totals, session.simulation.journal.yardstick_totals)}</dd>
     </div>
     for expense in Expense.all {
       <div>

@@ -49,7 +49,7 @@ fn rows_for(trial: Trial, tolerance: Tolerance) -> List<Row> {
     rows.push(row_for(name, rival_settings(rival), trial.standings[place].score))
   }
 
-  rows.push(row_for("Buying every lookup", "Waits for all three", trial.yardstick))
+  rows.push(row_for("Buying every lookup", "Waits for all three", trial.yardstick_score))
   rows
 }
 
