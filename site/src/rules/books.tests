@@ -1,5 +1,7 @@
 import ./applicants { Applicant, Form }
-import ./helpers { by_the_river, finish, finished, flood_service }
+import ./helpers {
+  by_the_river, finish, finished, flood_crawling, flood_down, flood_service, flood_taking,
+}
 import ./lookups { Grade, Risk }
 import ./services { Reply, Service, healthy }
 
@@ -7,8 +9,7 @@ import ./services { Reply, Service, healthy }
 fn guessed(flood: Grade) -> Tally {
   form = Form { value: 500, setting: :suburb, era: :new, history: :renewing }
   applicant = Applicant(1, form, Risk { flood, building: 0, claims: 0 }, 45_000)
-  down = flood_service(Service { delay: 500, is_down: true })
-  tally_of(finished(applicant, services: down), Policy {})
+  tally_of(finished(applicant, services: flood_down), Policy {})
 }
 
 test "each ending is charged, along with the lookups that it took" {
@@ -17,7 +18,7 @@ test "each ending is charged, along with the lookups that it took" {
   expect tally_of(finished(by_the_river(3)), policy)
     == Tally { referred: 1, calls: 1, fees: 8, staff_cost: 70 }
 
-  slow = flood_service(Service { delay: 10_000 })
+  slow = flood_taking(10_000)
   expect tally_of(finished(by_the_river(1, patience: 4_000), services: slow), policy)
     == Tally { left: 1, calls: 1, fees: 8, lost_business: 200 }
 }
@@ -25,7 +26,7 @@ test "each ending is charged, along with the lookups that it took" {
 test "a call is paid for even if it fails, or is dropped" {
   var failed = Case(by_the_river(1), healthy, Policy {}), dropped = copy failed
   finish(edit failed, flood_service(Service { delay: 2_000, is_down: true }))
-  finish(edit dropped, flood_service(Service { delay: 30_000 }))
+  finish(edit dropped, flood_crawling)
   for (case, reply) in [(failed, Reply.failed), (dropped, Reply.pending)] {
     expect case.calls.map(call => call.reply) == [reply]
     expect tally_of(case, Policy {}) == Tally { referred: 1, calls: 1, fees: 8, staff_cost: 80 }

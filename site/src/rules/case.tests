@@ -1,6 +1,9 @@
 import ./applicants { Era, Form, History, Setting, applicant }
 import ./batches { batches_of }
-import ./helpers { by_the_river, finish, finished, flood_service }
+import ./helpers {
+  by_the_river, finish, finished, flood_crawling, flood_down, flood_service, flood_taking,
+  switched_off,
+}
 import ./lookups { PerLookup, grades }
 import ./moves { Move }
 import ./policy { LongestWait }
@@ -8,7 +11,7 @@ import ./scenarios { Scenario }
 import ./services { FailurePercent, Service, healthy }
 
 // Applicant 1's first call for the flood risk takes 4.0 s.
-const answers_at_four = flood_service(Service { delay: 4_800 })
+const answers_at_four = flood_taking(4_800)
 
 fn moves(case: Case) -> List<Move> { case.decisions.map(decision => decision.choices[0].move) }
 
@@ -25,7 +28,7 @@ test "an applicant who turns out to be ineligible is referred" {
 }
 
 test "with the deciding service down, the applicant is referred and nothing is bought" {
-  case = finished(by_the_river(1), services: flood_service(Service { delay: 500, is_down: true }))
+  case = finished(by_the_river(1), services: flood_down)
   expect case.stage == :referred and case.waited == 0 and case.calls.is_empty()
 }
 
@@ -38,7 +41,7 @@ test "a service that goes down fails the call that's under way" {
 
 test "the console stops waiting for a service that slows to a crawl" {
   var case = Case(by_the_river(1), healthy, Policy {})
-  finish(edit case, flood_service(Service { delay: 30_000 }))
+  finish(edit case, flood_crawling)
   expect case.stage == :referred and case.waited == 500
   expect case.calls.map(call => call.reply) == [Reply.pending]
 }
@@ -54,7 +57,7 @@ test "a failed call is bought again" {
 }
 
 test "a customer leaves when their patience runs out" {
-  slow = flood_service(Service { delay: 10_000 })
+  slow = flood_taking(10_000)
   case = finished(by_the_river(1, patience: 4_000), services: slow)
   expect case.stage == :left and case.waited == 4_100
 }
@@ -95,11 +98,9 @@ test "a longest wait that's lifted in time ends nothing" {
 
 test "a lookup is only weighed if its quickest call would end by the longest wait" {
   policy = Policy { longest_wait: 3 }
-  just_in_time =
-    finished(by_the_river(1), services: flood_service(Service { delay: 5_000 }), policy: policy)
+  just_in_time = finished(by_the_river(1), services: flood_taking(5_000), policy: policy)
   expect considered(just_in_time.decisions[0]) == [Lookup.flood]
-  too_slow =
-    finished(by_the_river(1), services: flood_service(Service { delay: 5_500 }), policy: policy)
+  too_slow = finished(by_the_river(1), services: flood_taking(5_500), policy: policy)
   expect considered(too_slow.decisions[0]).is_empty()
   expect too_slow.calls.is_empty() and too_slow.waited == 0 and too_slow.stage == :referred
 }
@@ -119,7 +120,7 @@ test "a failed call isn't bought again when there's no time left for it" {
 test "nothing is bought when a service that's too slow for the longest wait forces a referral" {
   form = Form { value: 500, setting: :riverside, era: :modern, history: :switching }
   person = Applicant(1, form, Risk { flood: 1, building: 0, claims: 0 }, 45_000)
-  slow = flood_service(Service { delay: 9_000 })
+  slow = flood_taking(9_000)
   expect considered(Case(person, slow, Policy { longest_wait: 6 }).decisions[0]) == Lookup.all
   case = Case(person, slow, Policy { longest_wait: 5 })
   expect considered(case.decisions[0]).is_empty()
@@ -360,7 +361,7 @@ test "whatever the form, nothing is bought when an outage forces a referral anyw
   form = Form { value: 500, setting, era, history }
   truth = per_lookup(lookup => form.knowledge().spans.get(lookup).best)
   for down in Lookup.all {
-    services = healthy.replacing(down, Service { delay: 500, is_down: true })
+    services = healthy.replacing(down, switched_off)
     case = Case(Applicant(1, form, truth, 45_000), services, Policy {})
     steady = Timeline { first: (services, Policy {}), then: (services, Policy {}), changed: 0 }
     expect considered(case.decisions[0]) == worth_buying(case, 0, steady)

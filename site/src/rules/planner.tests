@@ -1,4 +1,4 @@
-import ./helpers { flood_taking, knowing, situation }
+import ./helpers { flood_crawling, flood_taking, knowing, situation }
 import ./policy { Policy }
 
 fn weighed(situation: Situation) -> List<Move> {
@@ -32,7 +32,7 @@ test "an applicant who may be ineligible is referred when the answer is too slow
 test "a call that's under way is waited for, until its service slows too much" {
   here = situation(knowing(500, flood: (0, 1)), flood_progress: 0.5)
   expect best(here) == :wait([Lookup.flood])
-  expect best(Situation { ..here, services: flood_taking(30_000) }) == :quote(1237)
+  expect best(Situation { ..here, services: flood_crawling }) == :quote(1237)
 }
 
 test "with a longest wait, a call that's under way only counts while it could end by then" {

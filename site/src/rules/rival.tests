@@ -1,5 +1,5 @@
 import ./applicants { applicant }
-import ./helpers { by_the_river, flood_service }
+import ./helpers { all_down, by_the_river, flood_service, flood_taking }
 import ./services { healthy }
 
 const without_flood = Rival {
@@ -21,14 +21,13 @@ test "a rival treats a lookup that it does without as switched off" {
 
 test "a rival quotes on its own widest range, whatever the analyst's is" {
   // The form alone gives $1,200 to $1,704, which is 42% wide.
-  down = per_lookup(_ => Service { delay: 500, is_down: true })
   policy = Policy { tolerance: each(0, 50), referral_cost: 150 }
-  expect served(Rival { tolerance: 42 }, applicant(1), down, policy: policy).stage is :quoted(_)
-  expect served(Rival { tolerance: 41 }, applicant(1), down, policy: policy).stage == :referred
+  expect served(Rival { tolerance: 42 }, applicant(1), all_down, policy: policy).stage is :quoted(_)
+  expect served(Rival { tolerance: 41 }, applicant(1), all_down, policy: policy).stage == :referred
 }
 
 test "a rival lives through an outage in the middle of a case" {
-  slow = flood_service(Service { delay: 5_000 })
+  slow = flood_taking(5_000)
   var serving = RivalCase(Rival { tolerance: 50 }, by_the_river(1), slow, Policy {})
   serving.advance(slow, Policy {})
   expect serving.case.is_open()

@@ -1,9 +1,10 @@
-import ./helpers { by_the_river, finished, flood_service }
-import ./lookups { per_lookup }
+import ./helpers {
+  all_crawling, by_the_river, finished, flood_crawling, flood_down, flood_service, flood_taking,
+  switched_off,
+}
 import ./services { healthy }
 
-const flood_down = flood_service(Service { delay: 500, is_down: true })
-const slow_flood = flood_service(Service { delay: 10_000 })
+const slow_flood = flood_taking(10_000)
 
 fn steady(applicant: Applicant, services: Services) -> Tally {
   Shadow(applicant, services).final_tally(services, Policy {})
@@ -22,8 +23,7 @@ test "it buys all three lookups, and prices exactly" {
 }
 
 test "it loses a customer to a slow service, and refers for free when one is down" {
-  slow = flood_service(Service { delay: 30_000 })
-  expect steady(by_the_river(1, patience: 10_000), slow).cost() == 26 + 180
+  expect steady(by_the_river(1, patience: 10_000), flood_crawling).cost() == 26 + 180
   expect steady(by_the_river(1), flood_down) == Tally { referred: 1, staff_cost: 80 }
   expect changed(by_the_river(1), flood_down, 0, healthy) == Tally { referred: 1, staff_cost: 80 }
 }
@@ -44,7 +44,7 @@ test "its call ends on the same tick as the console's, and just as much patience
 
 test "an outage means a referral until that service has answered, and the fees still count" {
   services = healthy.replacing(:building, Service { delay: 20_000 })
-  outage = services.replacing(:flood, flood_down.flood)
+  outage = services.replacing(:flood, switched_off)
   wait = finished(by_the_river(1), services: services).waited
   expect changed(by_the_river(1), services, wait - tick, outage)
     == Tally { referred: 1, calls: 3, fees: 26, staff_cost: 80 }
@@ -52,7 +52,6 @@ test "an outage means a referral until that service has answered, and the fees s
 }
 
 test "as in a case, a customer who leaves just as an outage begins is lost" {
-  crawling = per_lookup(_ => Service { delay: 30_000 })
-  expect changed(by_the_river(1, patience: 4_000), crawling, 3_900, flood_down).referred == 1
-  expect changed(by_the_river(1, patience: 4_000), crawling, 4_000, flood_down).left == 1
+  expect changed(by_the_river(1, patience: 4_000), all_crawling, 3_900, flood_down).referred == 1
+  expect changed(by_the_river(1, patience: 4_000), all_crawling, 4_000, flood_down).left == 1
 }

@@ -1,9 +1,10 @@
-import ./helpers { Change, Settings, plain_yardstick }
+import ./changes { Change, Settings, ticks_after_change }
+import ./helpers { all_crawling, all_down, all_taking }
 import ./lookups { Lookup }
 import ./scenarios { Scenario }
-import ./services { Service, healthy }
+import ./services { healthy }
+import ./yardstick_model { plain_yardstick }
 
-const crawling = per_lookup(_ => Service { delay: 30_000 })
 const exacting = Policy { tolerance: 0, referral_cost: 150, lost_customer_cost: 150 }
 
 fn after(time: Millis, services: Services = healthy, policy: Policy = Policy {}) -> Simulation {
@@ -38,7 +39,7 @@ test "when every line is busy, the board grows, and nobody waits to get in" {
   var simulation = Simulation(), most_open = 0
   for _ in 0..1_200 {
     before = simulation.lines.size
-    simulation.run(tick, crawling, exacting)
+    simulation.run(tick, all_crawling, exacting)
     most_open = max(most_open, simulation.open_count())
     expect simulation.arrivals == simulation.now.ceil_div(2_000)
     expect simulation.journal.totals.applicants() + simulation.open_count() == simulation.arrivals
@@ -52,20 +53,19 @@ test "when every line is busy, the board grows, and nobody waits to get in" {
 }
 
 test "a spare line stays long enough to be read, and then goes" {
-  var simulation = after(60_000, services: crawling, policy: exacting)
-  down = per_lookup(_ => Service { delay: 500, is_down: true })
+  var simulation = after(60_000, services: all_crawling, policy: exacting)
   busy = simulation.open_count()
 
   // The outage ends every open case at 1:00.1.
-  simulation.run(5_000, down, exacting)
+  simulation.run(5_000, all_down, exacting)
   expect simulation.open_count() == 0 and simulation.lines.size >= busy > 8
-  simulation.run(tick, down, exacting)
+  simulation.run(tick, all_down, exacting)
   expect simulation.lines.size == 8
 }
 
 test "ten minutes of severe trouble are counted in full, and then the board has eight lines again" {
   set_time_limit(120s)
-  var simulation = after(600_000, services: crawling, policy: exacting)
+  var simulation = after(600_000, services: all_crawling, policy: exacting)
   totals = simulation.journal.totals
   expect (totals.applicants(), totals.left, totals.referred) == (291, 192, 10)
   expect (totals.lost_business, totals.staff_cost, totals.fees) == (28_800, 1_500, 5_542)
@@ -76,17 +76,16 @@ test "ten minutes of severe trouble are counted in full, and then the board has 
 }
 
 test "old records are dropped, and stay in the totals" {
-  down = per_lookup(_ => Service { delay: 500, is_down: true })
-  simulation = after(500_000, services: down)
+  simulation = after(500_000, services: all_down)
   expect simulation.journal.totals.applicants() == 250 and simulation.journal.records.size == 200
   expect simulation.find(50) is none and simulation.find(51) is not none
 }
 
 test "no record is dropped while buying every lookup is still waiting for that applicant" {
   // The console seldom waits for services this slow, so it's often the first to finish.
-  var simulation = after(400_000, services: crawling), most_behind = 0
+  var simulation = after(400_000, services: all_crawling), most_behind = 0
   for _ in 0..600 {
-    simulation.run(tick, crawling, Policy {})
+    simulation.run(tick, all_crawling, Policy {})
     records = simulation.journal.records
     if records.find_where(record => record.yardstick.shadow.is_open()) is some(oldest) {
       most_behind = max(most_behind, records.size - oldest)
@@ -99,7 +98,7 @@ test "no record is dropped while buying every lookup is still waiting for that a
 
 test "the console costs less than buying everything, whether services are quick or slow" {
   delay = each(1_000, 6_000, 20_000)
-  simulation = after(300_000, services: per_lookup(_ => Service { delay }))
+  simulation = after(300_000, services: all_taking(delay))
   expect simulation.journal.totals.cost() * 100 < simulation.journal.yardstick_totals.cost() * 80
 }
 
@@ -131,7 +130,7 @@ test "buying every lookup matches a plain model, in the total and the chart, wha
   var simulation = Simulation(), history = List<Settings>(), drawn = List<Tally>()
   for (change, luck) in changes {
     settings.apply(change)
-    for ticks in 0..=(Int(luck) * 37 + 30) % 80 {
+    for ticks in 0..ticks_after_change(luck) {
       simulation.run(tick, settings.services, settings.policy)
       history.push(settings)
       if ticks % 10 == 0 {
@@ -152,11 +151,7 @@ test "the strips give each service's health at every tick, however briefly it la
   set_time_limit(120s)
 
   // The chart begins to scroll at 5:00. With every service down, it's quick to get there.
-  var settings = Settings {
-    services: per_lookup(_ => Service { delay: 500, is_down: true }),
-    policy: Policy {},
-  }
-
+  var settings = Settings { services: all_down, policy: Policy {} }
   var simulation = after(each(0, 295_000), services: settings.services)
   var history = List.filled(simulation.now / tick, settings.services)
   for (change, luck) in changes {

@@ -1,11 +1,13 @@
 import ./applicants { applicant }
 import ./books { Tally }
+import ./changes { Change, Settings, arrival, settings_at, ticks_after_change }
 import ./differences { Verdict }
-import ./helpers { Change, Settings, plain_yardstick, settings_at }
+import ./helpers { switched_off }
 import ./lookups { PerLookup, per_lookup }
 import ./policy { LongestWait }
 import ./scenarios { Scenario }
-import ./services { Millis, Service, tick }
+import ./services { Millis, tick }
+import ./yardstick_model { plain_yardstick }
 
 const slow = Scenario.brownout.services()
 
@@ -91,10 +93,7 @@ test "a trial that's stopped before anyone arrives stays empty" {
 }
 
 // The plain model below serves one applicant at a time from scratch, from the settings at each
-// tick.
-fn arrival(id: Int) -> Millis { id * 2_000 - 1_900 }
-
-// With no rival, it's the console's case.
+// tick. With no rival, it's the console's case.
 fn plain_case(id: Int, rival: Rival?, history: [Settings]) -> Case {
   first = as_seen_by(rival, settings_at(history, arrival(id)))
   var case = Case(applicant(id), first.services, first.policy)
@@ -108,10 +107,9 @@ fn plain_case(id: Int, rival: Rival?, history: [Settings]) -> Case {
 
 fn as_seen_by(rival: Rival?, settings: Settings) -> Settings {
   own = rival else return settings
-  off = Service { delay: 500, is_down: true }
   Settings {
     services: per_lookup(it => if own.does_without.get(it) {
-      off
+      switched_off
     } else {
       settings.services.get(it)
     }),
@@ -163,7 +161,7 @@ test "every row matches a plain model, whatever is changed, and whenever the tri
   var history = List<Settings>()
   for (change, luck) in changes {
     settings.apply(change)
-    history.grow_by(1 + (Int(luck) * 37 + 30) % 80, settings)
+    history.grow_by(ticks_after_change(luck), settings)
   }
 
   served = List
@@ -201,7 +199,7 @@ test "a rival that's set as the console is has the console's figures, and those 
   var settings = Settings { services: opening.services(), policy: Policy {} }
   for (change, luck) in changes {
     settings.apply(change)
-    time = bench.simulation.now + (1 + (Int(luck) * 37 + 30) % 80) * tick
+    time = bench.simulation.now + ticks_after_change(luck) * tick
     bench.run_to(time, services: settings.services, policy: Policy {
       ..settings.policy,
       tolerance: twin,
@@ -228,7 +226,7 @@ test "after any tick, nobody who has waited the longest wait is still being serv
   for (change, seconds, luck) in changes {
     settings.apply(change)
     policy = Policy { ..settings.policy, longest_wait: seconds }
-    for _ in 0..=(Int(luck) * 37 + 30) % 80 {
+    for _ in 0..ticks_after_change(luck) {
       now = bench.simulation.now + tick
       bench.run_to(now, services: settings.services, policy: policy)
       cases = bench.simulation.lines.map(line => line.case)

@@ -1,13 +1,10 @@
-import ./helpers { by_the_river, flood_service }
-import ./services { Service, healthy }
-
-const crawling = flood_service(Service { delay: 30_000 })
-const flood_down = flood_service(Service { delay: 500, is_down: true })
+import ./helpers { by_the_river, flood_crawling, flood_down }
+import ./services { healthy }
 
 test "a wait that isn't over is counted as it would end, and corrected at each change" {
   policy = Policy { referral_cost: 70, lost_customer_cost: 200 }
   shadow = Shadow(by_the_river(1, patience: 10_000), healthy)
-  var yardstick = Yardstick(shadow, crawling, policy)
+  var yardstick = Yardstick(shadow, flood_crawling, policy)
   expect yardstick.tally.cost() == 26 + 200
   yardstick.advance(healthy)
   expect yardstick.tally.cost() == 26

@@ -1,8 +1,8 @@
-import ../rules/helpers { by_the_river, finish, knowing, flood_service }
+import ../rules/helpers { by_the_river, finish, flood_crawling, knowing }
 import ../rules/lookups { per_lookup }
 import ../rules/knowledge { Knowledge }
 import ../rules/policy { Policy }
-import ../rules/services { Service, healthy }
+import ../rules/services { healthy }
 
 fn refusal(known: Knowledge) -> Text? {
   why_no_quote(Position { known, can_answer: per_lookup(_ => true), tolerance: 7 })
@@ -20,7 +20,7 @@ test "each reason for holding a quote back is given" {
 
 test "giving up on a slow call isn't put down to an answer" {
   var case = Case(by_the_river(1), healthy, Policy {})
-  finish(edit case, flood_service(Service { delay: 30_000 }))
+  finish(edit case, flood_crawling)
   expect case.decisions.map(decision => prompt(case, decision))
     == ["The form arrives", "No news, so a second look"]
 }

@@ -1,11 +1,9 @@
 import ../rules/applicants { Applicant, applicant }
-import ../rules/helpers { by_the_river, finished, flood_service }
+import ../rules/helpers { all_taking, by_the_river, finished, flood_down, flood_taking }
 import ../rules/lookups { Grade, PerLookup, Risk, per_lookup }
 import ../rules/policy { Policy }
 import ../rules/rival { RivalCase }
 import ../rules/services { Delay, Service, Services, healthy }
-
-const flood_down = flood_service(Service { delay: 500, is_down: true })
 
 fn told(case: Case) -> Text { "{headline(case).title}, {headline(case).detail}" }
 
@@ -52,7 +50,7 @@ test "a referral is called cheaper just when a quote was weighed, and was expect
 }
 
 test "a customer who leaves takes the call with them" {
-  slow = flood_service(Service { delay: 10_000 })
+  slow = flood_taking(10_000)
   case = finished(by_the_river(1, patience: 4_000), services: slow)
   expect told(case) == "Left, after 4.1 s"
   expect lookup_news(case, :flood).text == "Paid for, and dropped after 4.0 s"
@@ -63,7 +61,7 @@ test "a lookup that isn't bought says why" {
   expect lookup_news(finished(living(Form { ..suburban, value: 100 })), :flood).text
     == "Not bought: no answer would change the price"
 
-  slow = flood_service(Service { delay: 15_000 })
+  slow = flood_taking(15_000)
   expect lookup_news(finished(living(suburban), services: slow), :flood).text
     == "Not bought: not worth the fee and the wait"
 
@@ -91,7 +89,7 @@ test "a rival only says that it does without a lookup in place of blaming the se
 test "the console only says that it's waiting for calls that still matter" {
   // This home pays the minimum premium, so two claims only matter if the flood risk is high.
   form = Form { value: 100, setting: :riverside, era: :victorian, history: :switching }
-  slow = per_lookup(_ => Service { delay: 9_000 })
+  slow = all_taking(9_000)
   policy = Policy { referral_cost: 150, lost_customer_cost: 300 }
   var case = Case(living(form, flood: 1), slow, policy)
   expect told(case) == "Asking, for all three"
@@ -105,7 +103,7 @@ test "the console only says that it's waiting for calls that still matter" {
 }
 
 test "the reason for not buying a lookup keeps up with its service, while others are awaited" {
-  slow = per_lookup(_ => Service { delay: 9_000 })
+  slow = all_taking(9_000)
   outage = slow.replacing(:building, Service { delay: 9_000, is_down: true })
   var case = Case(applicant(9), slow, Policy {})
   expect lookup_news(case, :building).text == "Held back for now"
@@ -160,7 +158,7 @@ test "the reason for not buying a lookup is true at every tick, up to the one th
 }
 
 test "a customer who leaves just after a switch keeps the reason that held as they left" {
-  slow = per_lookup(_ => Service { delay: 9_000 })
+  slow = all_taking(9_000)
   outage = slow.replacing(:building, Service { delay: 9_000, is_down: true })
   (first, then, reason) = each(
     (slow, outage, "Not bought: the service is down"),
@@ -176,7 +174,7 @@ test "a customer who leaves just after a switch keeps the reason that held as th
 
 test "a service that's up but too slow is told apart from one that's down" {
   form = Form { value: 500, setting: :riverside, era: :modern, history: :renewing }
-  slow = flood_service(Service { delay: 25_000 }).replacing(:building, Service { delay: 30_000 })
+  slow = flood_taking(25_000).replacing(:building, Service { delay: 30_000 })
   policy = Policy { referral_cost: 150, lost_customer_cost: 150 }
   var case =
     Case(Applicant(3, form, Risk { flood: 1, building: 0, claims: 0 }, 45_000), slow, policy)
