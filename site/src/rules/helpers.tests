@@ -1,8 +1,8 @@
 // Homes, applicants and services that several tests use.
 import ./applicants { Applicant, Form, Patience }
-import ./case { Case }
+import ./case { Case, Decision }
 import ./knowledge { Knowledge, Span }
-import ./lookups { Grade, PerLookup, Risk, per_lookup }
+import ./lookups { Grade, Lookup, PerLookup, Risk, per_lookup }
 import ./policy { Policy }
 import ./rating { HomeValue }
 import ./services { Delay, Service, Services, healthy }
@@ -64,4 +64,12 @@ pub fn finished(
   var case = Case(applicant, services, policy)
   finish(edit case, services, policy: policy)
   case
+}
+
+// The lookups that a decision weighed buying. A pointless one would seldom be the cheapest move, so
+// tests look at all of these.
+pub fn considered(decision: Decision) -> List<Lookup> {
+  Lookup.all.filter(
+    lookup => decision.choices.any(choice => choice.move is :ask(lookups) and lookups.has(lookup))
+  )
 }

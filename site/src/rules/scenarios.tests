@@ -1,29 +1,28 @@
+// How the console does over the first 600 applicants, in each scenario.
 import ./applicants { applicant }
 import ./books { tally_of }
+import ./case { Case }
 import ./helpers { finished }
 import ./lookups { Dollars }
 import ./policy { LongestWait, Policy }
 
-// What the first 600 applicants cost in all, and what their first decisions expected them to.
-data Run { cost: Dollars, fees: Dollars, expected: F64 }
-
-fn first_six_hundred(scenario: Scenario, longest_wait: LongestWait?) -> Run {
-  policy = Policy { longest_wait }
-  var run = Run { cost: 0, fees: 0, expected: 0.0 }
-  for id in 1..=600 {
-    case = finished(applicant(id), services: scenario.services(), policy: policy)
-    tally = tally_of(case, policy)
-    run.cost += tally.cost()
-    run.fees += tally.fees
-    run.expected += case.decisions[0].choices[0].expected_cost
-  }
-
-  run
+fn first_six_hundred(scenario: Scenario, longest_wait: LongestWait?) -> List<Case> {
+  (services, policy) = (scenario.services(), Policy { longest_wait })
+  List.filled_by(600, i => finished(applicant(i + 1), services: services, policy: policy))
 }
 
-// What they cost a console that took no account of being cut short, from 3 s up. The last figure
-// holds for any longer wait too.
-fn unplanned_cost(scenario: Scenario, seconds: LongestWait) -> Dollars {
+fn cost(cases: [Case]) -> Dollars { cases.sum(case => tally_of(case, case.policy).cost()) }
+
+// What their first decisions expected them to cost in all.
+fn expected_cost(cases: [Case]) -> F64 {
+  cases.sum(case => case.decisions[0].choices[0].expected_cost)
+}
+
+fn per_case(total: F64) -> Text { (total / 600.0).to_fixed(2) }
+
+// What they cost if every move is chosen by average delays, with no allowance for being cut short.
+// These are recorded figures for each longest wait from 3 s up, and the last holds for any longer.
+fn cost_by_average_delays(scenario: Scenario, seconds: LongestWait) -> Dollars {
   costs: List<Dollars> = match scenario {
     :calm => [18_898, 14_443, 13_106]
     :slow_flood => [
@@ -44,28 +43,59 @@ fn unplanned_cost(scenario: Scenario, seconds: LongestWait) -> Dollars {
   costs[min(seconds - 3, costs.size - 1)]
 }
 
-test "more time never costs $2 more each, nor does planning, and expected costs are within 15%" {
+test "no longest wait costs $2 more each than a shorter one, and expected costs are within 15%" {
   set_time_limit(10m)
   scenario = each(Scenario.all)
   var cheapest = Int.max_value()
   for seconds in 3..=30 {
-    run = first_six_hundred(scenario, seconds)
-    cheapest = min(cheapest, run.cost)
-    expect run.cost <= min(cheapest, unplanned_cost(scenario, seconds)) + 2 * 600
-    expect (run.expected - F64(run.cost)).abs() <= 0.15 * F64(run.cost)
+    cases = first_six_hundred(scenario, seconds)
+    total = cost(cases)
+    cheapest = min(cheapest, total)
+    expect total <= cheapest + 2 * 600
+    expect (expected_cost(cases) - F64(total)).abs() <= 0.15 * F64(total)
+
+    // Nor does planning around it cost $2 more each than going by average delays.
+    expect total <= cost_by_average_delays(scenario, seconds) + 2 * 600
   }
 }
 
 test "with everything slow and 6 s, nothing is bought, and they average $65.26" {
   set_time_limit(120s)
-  run = first_six_hundred(:brownout, 6)
-  expect run.fees == 0 and (F64(run.cost) / 600.0).to_fixed(2) == "65.26"
+  cases = first_six_hundred(:brownout, 6)
+  expect cases.all(case => case.calls.is_empty()) and per_case(F64(cost(cases))) == "65.26"
 }
 
-test "with no limit, they cost and are expected to cost what they always did" {
+test "with no limit, each scenario has its own average cost, and first decisions come close to it" {
   set_time_limit(120s)
   averages = Scenario.all
     .map(scenario => first_six_hundred(scenario, none))
-    .map(run => "{(F64(run.cost) / 600.0).to_fixed(2)} {(run.expected / 600.0).to_fixed(2)}")
+    .map(cases => "{per_case(F64(cost(cases)))} {per_case(expected_cost(cases))}")
   expect averages == ["21.84 21.52", "44.67 44.14", "36.00 35.38", "37.86 38.11", "45.93 42.45"]
+}
+
+test "with no limit, slow services keep 249 waiting over 10 s, and flaky ones keep one for 26 s" {
+  set_time_limit(120s)
+  expect first_six_hundred(:brownout, none).count(case => case.waited > 10_000) == 249
+  expect first_six_hundred(:flaky_claims, none).map(case => case.waited / 1_000).max() == 26
+}
+
+test "a longest wait that no case can reach changes no decision" {
+  set_time_limit(120s)
+
+  // The three slowest calls, one after another, take 9.1 s.
+  limited = first_six_hundred(:calm, 10)
+  expect limited.map(case => case.decisions)
+    == first_six_hundred(:calm, none).map(case => case.decisions)
+}
+
+test "with a limit, nobody waits longer, and no call is made that would have to come too late" {
+  set_time_limit(120s)
+  (scenario, seconds) =
+    each((Scenario.brownout, 5), (Scenario.brownout, 10), (Scenario.flaky_claims, 4))
+  for case in first_six_hundred(scenario, seconds) {
+    expect case.waited <= seconds * 1_000
+    for call in case.calls {
+      expect call.started + scenario.services().get(call.lookup).delay * 6 / 10 <= seconds * 1_000
+    }
+  }
 }

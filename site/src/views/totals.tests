@@ -40,7 +40,7 @@ test "starting over clears the totals, and keeps the settings" {
   expect tab.texts(css(".health")) == ["Slow", "Down", "Slow"]
 }
 
-test "with no limit, two minutes of slow services cost what they always did" {
+test "with no limit, two minutes of slow services cost $43.42 per applicant" {
   set_time_limit(120s)
   tab = open_at_start()
   tab.click("Everything slow")
