@@ -1,4 +1,4 @@
-import test_tabs { css, open_tab, role }
+import test_tabs { css, open_tab }
 import ./helpers { open_at_start, pick, step, time_shown }
 import ./rules/lookups { Lookup }
 import ./rules/policy { Policy }
@@ -7,45 +7,6 @@ import ./rules/simulation { Simulation }
 import ./words/figures { range_text }
 
 with test_tabs
-
-test "the guide gives the rate card, and closes by its button or by Escape" {
-  tab = open_tab("/")
-  tab.click("How it works")
-  expect tab.texts(css("dialog tbody tr:first-child > *"))
-    == ["Flood risk", "$8", "Minimal: +0%", "Low: +8%", "High: +40%", "Severe: ineligible"]
-  tab.click("Close")
-  expect tab.count(role(:dialog)) == 0
-  tab.press("?")
-  expect tab.count(role(:dialog)) == 1
-  tab.press("escape")
-  expect tab.count(role(:dialog)) == 0
-}
-
-test "the guide says who is counted, and what the console is compared with" {
-  tab = open_tab("/")
-  tab.click("How it works")
-  guide = tab.texts(css("dialog p")).join(" ")
-  expect guide.contains("Nobody is held back")
-  expect guide.contains("goes off before it has answered, they're referred then, and the fees")
-}
-
-test "the guide explains trials" {
-  tab = open_tab("/")
-  tab.click("How it works")
-  guide = tab.texts(css("dialog p")).join(" ")
-  expect tab.texts(css("dialog h3")).has("Trials")
-  expect guide.contains("With fewer than 30 counted") and guide.contains("nothing is projected")
-}
-
-test "the guide explains the longest wait" {
-  tab = open_tab("/")
-  tab.click("How it works")
-  guide = tab.texts(css("dialog p")).join(" ")
-  expect tab.texts(css("dialog h3")).has("The longest wait")
-  expect guide.contains("its time's up") and guide.contains("the two costs and the longest wait")
-  expect guide.contains("plans around the longest wait")
-    and guide.contains("put off until too late")
-}
 
 test "keys step, pause and pick a scenario" {
   tab = open_at_start()

@@ -64,11 +64,16 @@ pub fn measure(tab: BrowserTab, selector: Str, name: Str) -> F64? {
   (try tab.attribute(css(selector), name)).to_float()?.round()
 }
 
-// Reads a percentage from an element's style, to the nearest whole one.
-pub fn percent(tab: BrowserTab, selector: Str, property: Str) -> F64? {
+// Reads a percentage from an element's style.
+pub fn exact_percent(tab: BrowserTab, selector: Str, property: Str) -> F64? {
   style = try tab.attribute(css(selector), "style")
   rest = try style.cut_text("{property}:").1
-  rest.cut('%').0.trim().to_float()?.round()
+  rest.cut('%').0.trim().to_float()
+}
+
+// The same, to the nearest whole one.
+pub fn percent(tab: BrowserTab, selector: Str, property: Str) -> F64? {
+  exact_percent(tab, selector, property)?.round()
 }
 
 // The page at 0:00 under "Everything slow", with a trial of rivals that have these widest ranges.
@@ -86,3 +91,6 @@ pub fn open_trial(ranges: [Int], without: List<Text> = []) -> BrowserTab {
   tab.click("Start trial")
   tab
 }
+
+// The line that says who is counted. There's none unless there's a trial.
+pub fn counting(tab: BrowserTab) -> List<Text> { tab.texts(css(".trial .progress")) }

@@ -1,5 +1,7 @@
-import test_tabs { css, open_tab, wait }
-import ../helpers { open_after_trouble, open_at_start, open_in_severe_trouble, percent, pick, step }
+import test_tabs { css, open_tab }
+import ../helpers {
+  open_after_trouble, open_at_start, open_in_severe_trouble, percent, pick, run_for, step,
+}
 import ../rules/applicants { applicant }
 
 with test_tabs
@@ -115,10 +117,7 @@ test "someone who is sure to be ineligible is read out as such" {
   set_time_limit(120s)
   tab = open_at_start()
   tab.click("Building outage")
-  tab.click("16×")
-  tab.click("Resume")
-  wait(9s)
-  tab.click("Pause")
+  run_for(tab, 144)
   pick(tab, "Amir Kowalski")
   expect tab.texts(css(".line[aria-pressed=true] :is(.prices, .sr-only)"))
     == ["No price", "Ineligible"]

@@ -1,5 +1,5 @@
 import test_tabs { BrowserTab, css, role }
-import ../helpers { open_trial, pick, run_for, step, time_shown }
+import ../helpers { counting, open_trial, pick, run_for, step, time_shown }
 
 with test_tabs
 
@@ -39,7 +39,7 @@ test "after twenty minutes, either ending of an early applicant still opens up c
   tab = open_trial([5, 50, 20], without: without_building)
   run_for(tab, 1_200)
   expect time_shown(tab) == "20:00"
-  expect tab.texts(css(".trial .progress"))[0].starts_with("Nos. 1 to 595 are counted")
+  expect counting(tab)[0].starts_with("Nos. 1 to 595 are counted")
   expect tab.texts(css(".trial-rows tbody tr > :nth-child(9)"))[1..4]
     == ["Dearer", "Cheaper", "Dearer"]
   expect numbers(tab, "C") == ["No. 578", "No. 44", "No. 91", "No. 505", "No. 4"]

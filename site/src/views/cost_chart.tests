@@ -1,5 +1,5 @@
 import test_tabs { BrowserTab, css, wait }
-import ../helpers { open_after_trouble, open_at_start, percent, run_for, step }
+import ../helpers { exact_percent, open_after_trouble, open_at_start, percent, run_for, step }
 import ../rules/books { Tally }
 
 with test_tabs
@@ -58,10 +58,8 @@ fn strips(tab: BrowserTab) -> List<Text> {
 
 // The times at which a spell's ends are drawn, to the tick, from the start of the chart.
 fn drawn_times(tab: BrowserTab, selector: Str) -> (F64, F64) {
-  style = tab.attribute(css(selector), "style") else panic("a spell is placed by its style")
-  [left, right] = ["left:", "right:"].map(
-    side => style.cut_text(side).1?.cut('%').0.trim().to_float() else panic("it's a percentage")
-  ) else panic("there are two")
+  left = exact_percent(tab, selector, "left") else panic("a spell has a left end")
+  right = exact_percent(tab, selector, "right") else panic("a spell has a right end")
   ((left * 3.0).round_to(1), ((100.0 - right) * 3.0).round_to(1))
 }
 

@@ -1,5 +1,5 @@
 import test_tabs { css, open_tab, wait }
-import ../helpers { open_after_trouble, open_at_start, pick, step }
+import ../helpers { open_after_trouble, open_at_start, pick, run_for, step }
 
 with test_tabs
 
@@ -43,9 +43,7 @@ test "someone who is picked stays, even after their line and their record have g
   step(tab, 3)
   pick(tab, "Bea Okafor")
   expect not tab.is_checked("Follow new arrivals")
-  tab.click("16×")
-  tab.click("Resume")
-  wait(28s)
+  run_for(tab, 448)
   expect tab.texts(name) == ["Bea Okafor"] and tab.texts(css(".facts dd")).has("Quoted $549")
 
   tab.click("Follow new arrivals")

@@ -1,13 +1,11 @@
 import test_tabs { BrowserTab, css, open_tab }
-import ../helpers { open_at_start, open_trial, run_for, step }
+import ../helpers { counting, open_at_start, open_trial, run_for, step }
 
 with test_tabs
 
 fn rivals(tab: BrowserTab) -> List<Text> { tab.texts(css(".rival :is(h3, .amount)")) }
 
 fn enabled(tab: BrowserTab) -> List<Text> { tab.texts(css(".running button:not(:disabled)")) }
-
-fn counting(tab: BrowserTab) -> List<Text> { tab.texts(css(".trial .progress")) }
 
 test "the page opens with no trial, and two rivals that do without nothing" {
   tab = open_tab("/")

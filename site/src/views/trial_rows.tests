@@ -1,5 +1,5 @@
 import test_tabs { BrowserTab, css, open_tab }
-import ../helpers { open_at_start, open_trial, run_for, step, time_shown }
+import ../helpers { counting, open_at_start, open_trial, run_for, step, time_shown }
 
 with test_tabs
 
@@ -11,14 +11,12 @@ fn cells(tab: BrowserTab, number: Int) -> List<Text> {
   tab.texts(css(".trial-rows tbody tr > :nth-child({number})"))
 }
 
-fn counting(tab: BrowserTab) -> Text { tab.texts(css(".trial .progress"))[0] }
-
 test "each row has its settings and figures, and all but the console's have a verdict" {
   set_time_limit(120s)
   tab = open_trial([5, 50, 20], without: ["Rival C without building details"])
   run_for(tab, 120)
   expect time_shown(tab) == "2:00"
-  expect counting(tab) == "Nos. 1 to 55 are counted, and 5 are still to be."
+  expect counting(tab) == ["Nos. 1 to 55 are counted, and 5 are still to be."]
   expect tab.texts(css(".trial-rows thead th")) == [
     "Policy", "Per applicant", "Lookups", "Mispricing", "Referrals", "Lost customers",
     "Largest mispricing", "Difference", "Verdict",
@@ -41,7 +39,7 @@ test "each row has its settings and figures, and all but the console's have a ve
 
 test "there are no figures until someone is counted, or once the trial is dropped" {
   tab = open_trial([20, 50])
-  while counting(tab).starts_with("Nobody") {
+  while counting(tab)[0].starts_with("Nobody") {
     expect tab.count(css(".trial table")) == 0
     step(tab, 1)
   }
@@ -59,7 +57,7 @@ test "a trial that starts part of the way in counts only those who come after" {
   tab.click("Start trial")
   run_for(tab, 30)
   expect time_shown(tab) == "2:30"
-  expect counting(tab) == "Nos. 61 to 71 are counted, and 4 are still to be."
+  expect counting(tab) == ["Nos. 61 to 71 are counted, and 4 are still to be."]
   expect cells(tab, 2) == ["$63.36", "$63.91", "$63.55", "$66.00"]
   expect cells(tab, 8) == ["", "+$0.55", "+$0.18", "+$2.64"]
   expect cells(tab, 9)[1..] == List.filled(3, "Too early to say")
@@ -73,7 +71,7 @@ test "a rival's referral counts at the cost in force when the console finished" 
   tab.click("Stop trial")
   tab.type("Cost of a referral", "150")
   run_for(tab, 52)
-  expect counting(tab) == "Nos. 1 to 4 are counted, and none are still to be."
+  expect counting(tab) == ["Nos. 1 to 4 are counted, and none are still to be."]
   expect cells(tab, 2) == ["$69.00", "$56.50", "$71.00"] and cells(tab, 5)[1] == "1 for $150"
 }
 
@@ -89,7 +87,7 @@ test "rivals live through changes to the services and the costs" {
   tab.type("Cost of a referral", "40")
   tab.type("Cost of a lost customer", "400")
   run_for(tab, 70)
-  expect counting(tab).starts_with("Nos. 1 to 56 are counted")
+  expect counting(tab)[0].starts_with("Nos. 1 to 56 are counted")
   expect cells(tab, 2) == ["$36.73", "$36.73", "$46.09", "$82.93"] and cells(tab, 3)[2] == "$0"
   expect cells(tab, 5)[..3].map(it => Text(it.cut(' ').0)) == ["25", "25", "43"]
   expect cells(tab, 6)[..2].map(it => Text(it.cut(' ').0)) == ["1", "1"]
@@ -105,7 +103,7 @@ test "rivals live through my longest wait, and buying every lookup doesn't" {
   step(tab, 7)
   tab.type("Longest wait", "8")
   step(tab, 2)
-  expect counting(tab) == "No. 1 is counted, and none are still to be."
+  expect counting(tab) == ["No. 1 is counted, and none are still to be."]
   expect cells(tab, 2) == ["$44.00", "$106.00", "$44.00", "$26.00"]
 }
 
@@ -134,7 +132,7 @@ test "under a longest wait, a rival that moved up a letter and a new one each ge
   }
 
   run_for(tab, 120)
-  expect counting(tab).starts_with("Nos. 1 to 56 are counted")
+  expect counting(tab)[0].starts_with("Nos. 1 to 56 are counted")
   expect cells(tab, 1)[1..3]
     == ["Rival A Widest range 50%", "Rival B Widest range 20%, without past claims"]
   expect cells(tab, 2) == ["$40.45", "$35.11", "$51.39", "$63.18"]
