@@ -31,6 +31,10 @@ pub fn Trend.note(edit self, at: Millis, health: PerLookup<Health>) {
 // When the chart begins. It fills from the left, and then scrolls.
 pub fn Trend.start(self) -> Millis { max(0, (@samples.last()?.at else 0) - time_kept) }
 
+pub fn Trend.percent_across(self, time: Millis) -> F64 {
+  F64((time - @start()) * 100) / F64(time_kept)
+}
+
 // The top of the chart, which is a multiple of $20 so that its middle is a round number too.
 pub fn Trend.ceiling(self) -> Int {
   highest =

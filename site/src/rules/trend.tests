@@ -21,6 +21,11 @@ test "the trend keeps five minutes" {
   expect trend.spells(:flood, 400_000) == [Spell { health: :healthy, from: 100_000, to: 400_000 }]
 }
 
+test "after five minutes, the chart scrolls" {
+  trend = Trend { samples: [sample(400_000)] }
+  expect [100_000, 250_000, 400_000].map(time => trend.percent_across(time)) == [0.0, 50.0, 100.0]
+}
+
 test "the ceiling clears both lines" {
   expect Trend {}.ceiling() == 60
   expect Trend { samples: [sample(2_000, cost: 81), sample(4_000)] }.ceiling() == 100

@@ -1,20 +1,18 @@
 // Cost per applicant over the last five minutes, above the services' health at the time.
-import ./lookup_mark { LookupIcon }
+import ./health_strip { HealthStrip }
 import ../rules/books { Expense }
 import ../rules/lookups { Lookup }
 import ../rules/services { Millis }
-import ../rules/trend { Sample, Spell, Trend, cases_per_sample, sample_interval, time_kept }
+import ../rules/trend { Sample, Trend, cases_per_sample, sample_interval, time_kept }
 import ../session
 import ../words/figures { clock, money, money_with_cents }
 
 // The plot is 100 units each way, and is stretched to fit, so positions are also percentages.
-fn x_of(trend: Trend, time: Millis) -> F64 { F64((time - trend.start()) * 100) / F64(time_kept) }
-
 fn line_through(trend: Trend, cost_of: fn(Sample) -> F64) -> List<(F64, F64)> {
   ceiling = F64(trend.ceiling())
   trend.samples
     .filter(sample => sample.recent.applicants() > 0)
-    .map(sample => (x_of(trend, sample.at), 100.0 - cost_of(sample) * 100.0 / ceiling))
+    .map(sample => (trend.percent_across(sample.at), 100.0 - cost_of(sample) * 100.0 / ceiling))
 }
 
 // The line along the top of the first `layers` expenses, when they're stacked.
@@ -48,7 +46,7 @@ pub view CostChart() {
 
   fn move_pointer(time: Millis) {
     sample = @shown else return
-    @pointer = x_of(@trend, sample.at + time) / 100.0
+    @pointer = @trend.percent_across(sample.at + time) / 100.0
   }
 
   <section class="panel" aria-label="Cost over time">
@@ -76,7 +74,7 @@ pub view CostChart() {
       >
         <Plot trend={@trend}/>
         if @pointer is not none and @shown is some(sample) {
-          <span class="cursor" style.left="{x_of(@trend, sample.at)}%"></span>
+          <span class="cursor" style.left="{@trend.percent_across(sample.at)}%"></span>
         }
       </div>
       for lookup in Lookup.all {
@@ -107,47 +105,6 @@ view Plot(trend: Trend) {
       points={points(line_through(trend, sample => sample.yardstick_tally.average_cost()))}
     />
   </svg>
-}
-
-// The chart scrolls a sample at a time, so the latest ticks wait at its right edge until it does.
-fn x_on_strip(trend: Trend, time: Millis) -> F64 { min(x_of(trend, time), 100.0) }
-
-// Trouble is drawn at least three pixels wide, which is up to this long on a phone.
-const least_drawn: Millis = 4_000
-
-// Such a spell could be hidden by a neighbor that's drawn wider than it lasted.
-fn is_brief(spell: Spell) -> Bool {
-  spell.health != :healthy and spell.to - spell.from < 2 * least_drawn
-}
-
-// Whether a brief spell is so near one of another kind that the two have to share the strip's
-// height.
-fn is_crowded(spell: Spell, spells: [Spell]) -> Bool {
-  is_brief(spell)
-    and spells.any(
-      other => is_brief(other)
-        and other.health != spell.health
-        and (other.from - spell.from).abs() < least_drawn
-    )
-}
-
-view HealthStrip(trend: Trend, lookup: Lookup, now: Millis) {
-  live spells = trend.spells(lookup, now)
-
-  <span class="service" data-tip={lookup.title}><LookupIcon lookup={lookup}/></span>
-  <div class="strip" role="group" aria-label="{lookup.title} over time">
-    for i, spell in @spells key i {
-      <span
-        class="spell is-{spell.health.name}"
-        class.brief={is_brief(spell)}
-        class.crowded={is_crowded(spell, @spells)}
-        style.left="{x_on_strip(trend, spell.from)}%"
-        style.right="{100.0 - x_on_strip(trend, spell.to)}%"
-      >
-        <span>{spell.health.label}</span>
-      </span>
-    }
-  </div>
 }
 
 view Readout(sample: Sample?) {
