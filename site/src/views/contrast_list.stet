@@ -9,7 +9,7 @@ import ../rules/trial { Trial }
 import ../session
 import ../words/figures { money }
 import ../words/story { headline }
-import ../words/trial_words { rival_letter, side_name, whose_case }
+import ../words/trial_words { rival_letter, rival_name, side_name, whose_case }
 
 pub view SeeingWhy(trial: Trial) {
   var picked = 0
@@ -24,7 +24,7 @@ pub view SeeingWhy(trial: Trial) {
         selected={@picked}
         on.select={@picked = value}
       >
-        view label(place) { "Rival {rival_letter(place)}" }
+        view label(place) { {rival_name(place)} }
       </tabs.Tabs>
     </header>
     <tabs.Panel id="why">

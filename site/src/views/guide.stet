@@ -35,6 +35,9 @@ pub view Guide(children: view(), on.close) {
     </header>
     <Pricing/>
     <Deciding/>
+    <LongestWait/>
+    <Totals/>
+    <BuyingEveryLookup/>
     <Trials/>
     <h3>"Keys"</h3>
     children()
@@ -65,6 +68,9 @@ view Deciding() {
     "After each reply, and twice a second in between, it estimates what every allowed move would "
     "cost in fees, mispricing, referrals and lost customers, and makes the cheapest."
   </p>
+}
+
+view LongestWait() {
   <h3>"The longest wait"</h3>
   <p>
     "Set a longest wait, from 3 to 30 seconds, to promise everyone an answer by then. When a case "
@@ -88,6 +94,9 @@ view Deciding() {
     "later lookups that may miss it, so it seldom pays for a call that has only a slim chance. A "
     "case may therefore end well before its time is up, or at once."
   </p>
+}
+
+view Totals() {
   <h3>"The totals"</h3>
   <p>
     "A case is counted when it finishes, at the costs in force then. Every call is paid for, even "
@@ -101,6 +110,9 @@ view Deciding() {
     "The strips under the chart show each service's health. Every spell of trouble is there, from "
     "the moment that it began. A brief one is drawn wider than it lasted, so that you can see it."
   </p>
+}
+
+view BuyingEveryLookup() {
   <h3>"Buying every lookup"</h3>
   <p>
     "This is what the same applicants would have cost if all three lookups were bought for each. "

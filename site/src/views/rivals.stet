@@ -4,7 +4,7 @@ import ./controls { Slider }
 import ../rules/lookups { Lookup }
 import ../rules/rival { Rival }
 import ../session
-import ../words/trial_words { rival_letter }
+import ../words/trial_words { rival_letter, rival_name }
 
 pub view Rivals() {
   <div id="rivals" class="rivals" role="group" aria-label="Rivals" tabindex="-1">
@@ -25,7 +25,7 @@ fn add_rival() {
 }
 
 view RivalControls(place: Int, rival: Rival, on.change: Rival) {
-  live name = "Rival {rival_letter(place)}"
+  live name = rival_name(place)
   live is_locked = session.trial is not none
 
   <div class="rival" role="group" aria-label={@name}>

@@ -7,7 +7,7 @@ import ../rules/score { Score }
 import ../rules/trial { Trial }
 import ../session
 import ../words/figures { money, money_with_cents }
-import ../words/trial_words { console_settings, difference_text, rival_letter, rival_settings }
+import ../words/trial_words { console_settings, difference_text, rival_name, rival_settings }
 
 data Row {
   name: Text,
@@ -45,8 +45,7 @@ fn rows_for(trial: Trial, tolerance: Tolerance) -> List<Row> {
   var rows = List<Row>()
   rows.push(Row { ..row_for("Console", settings, trial.console), difference: none, verdict: none })
   for place, rival in trial.rivals {
-    name = "Rival {rival_letter(place)}"
-    rows.push(row_for(name, rival_settings(rival), trial.standings[place].score))
+    rows.push(row_for(rival_name(place), rival_settings(rival), trial.standings[place].score))
   }
 
   rows.push(row_for("Buying every lookup", "Waits for all three", trial.yardstick_score))

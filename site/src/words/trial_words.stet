@@ -8,12 +8,14 @@ import ../rules/trial { Trial }
 
 pub fn rival_letter(place: Int) -> Str { ["A", "B", "C"][place] }
 
+pub fn rival_name(place: Int) -> Text { "Rival {rival_letter(place)}" }
+
 pub fn side_name(side: Side) -> Text {
-  if side is :rival(place, _) { "Rival {rival_letter(place)}" } else { "Console" }
+  if side is :rival(place, _) { rival_name(place) } else { "Console" }
 }
 
 pub fn whose_case(side: Side) -> Text {
-  if side is :rival(place, _) { "Rival {rival_letter(place)}'s case" } else { "The console's case" }
+  if side is :rival(place, _) { "{rival_name(place)}'s case" } else { "The console's case" }
 }
 
 pub fn rival_settings(rival: Rival) -> Text {
