@@ -8,6 +8,22 @@ import ./words/figures { range_text }
 
 with test_tabs
 
+test "the example in README.md works as shown" {
+  tab = open_at_start()
+  step(tab, 1)
+  expect tab.texts(css(".who strong, .prices, .verdict small"))
+    == ["Amir Haddad", "$1,200 – $1,704", "for all three"]
+
+  tab.click("Building details online")
+  step(tab, 3)
+  expect tab.texts(css(".prices, .verdict > *"))[..3]
+    == ["$1,200 – $1,248", "Quoted $1,218", "$18 too high"]
+  expect tab.texts(css(".decisions li:last-child :is(.move, .cost)"))
+    == ["Quote $1,218", "$22.62", "Refer to staff", "$80.00"]
+  expect tab.texts(css(".overall dd")) == ["$27.50", "against $93.00 for buying every lookup"]
+  expect tab.count(css(".ledger tbody button")) == 2
+}
+
 test "keys step, pause and pick a scenario" {
   tab = open_at_start()
   tab.press("s")
