@@ -237,11 +237,20 @@ fn Case.decide(edit self, has_news: Bool) {
 
 // Adds a call for each of these lookups.
 fn buy(edit calls: List<Call>, lookups: [Lookup], position: Position, now: Millis, id: Int) {
+  spec first = old calls.size
+  claim calls.size == first + lookups.size and identical(calls[..first], old calls)
+  claim every i, lookup in lookups {
+    call = calls[first + i]
+    call.lookup == lookup
+      and call.bought_in == position
+      and call.started == now
+      and call.reply == :pending
+  }
+
   claim every lookup: Lookup {
     is_under_way(calls, lookup) == (is_under_way(old calls, lookup) or lookups.has(lookup))
   }
 
-  spec earlier = calls
   bought = lookups.map(lookup => {
     attempt = calls.count(call => call.lookup == lookup)
     Call {
@@ -253,8 +262,4 @@ fn buy(edit calls: List<Call>, lookups: [Lookup], position: Position, now: Milli
   })
 
   calls.append(bought)
-  prove identical(calls[..earlier.size], earlier)
-  prove every i, lookup in lookups {
-    calls[earlier.size + i].lookup == lookup and calls[earlier.size + i].reply == :pending
-  }
 }

@@ -109,7 +109,8 @@ proof fn Case.grounds_for(self, move: Move, assessment: Assessment) {
   }
 
   claim if move is :ask(lookups) | :wait(lookups) {
-    not lookups.is_empty() and can_affect_outcome(assessment.position, lookups[0])
+    not lookups.is_empty()
+      and every lookup in lookups { can_affect_outcome(assessment.position, lookup) }
   }
 
   claim if move is :wait(lookups) { is_under_way(@calls, lookups[0]) }

@@ -36,13 +36,7 @@ pub fn allowed_moves(assessment: Assessment) -> List<Move> {
   moves.push(:refer)
   asked = assessment.asked()
   if not asked.is_empty() { moves.push(:wait(asked)) }
-  batches = batches_to_buy(assessment)
-  spec first_ask = moves.size
-  for batch in batches { moves.push(:ask(batch)) }
-  prove every i, batch in batches {
-    moves[first_ask + i] is :ask(lookups) and identical(lookups, batch)
-  }
-
+  for batch in batches_to_buy(assessment) { moves.push(:ask(batch)) }
   moves
 }
 
